@@ -1,0 +1,20 @@
+# Notes
+
+## Open questions
+SPEC.md is silent on these. Each has the answer that the package gives today.
+- **When is a letter written?** While its box is under the crosshair in the middle of the view, and
+  is at least as tall as the view.
+- **How does someone stop, without a click?** By resting the pointer on the crosshair, or by moving
+  a single axis to either end.
+- **May the weights arrive later, as from a server?** No. They're asked for during a step, and a
+  step that can't get them fails and changes nothing.
+
+## Rules that must always hold
+1. The boxes inside a box fill it exactly, with no gap or overlap, in the alphabet's order.
+2. I can write any letter, however unlikely the caller thinks it is.
+3. My text is the letters of the boxes that I'm in. Backing out of a box removes its letter, and no
+   other, and I can back out all the way.
+4. The view never jumps. Boxes move only as I steer them, even if the weights change or the program
+   stalls.
+5. Steering is as precise at the end of a long passage as at its start.
+6. A step that fails costs me neither my text nor my place.
