@@ -1,0 +1,131 @@
+// Where a box lies along the view's vertical axis.
+//
+// Edges are whole numbers of any size, so nothing here overflows, and neighbors meet exactly. They
+// usually fit in a word or two. But while the view stays on the line between two boxes, as it does
+// in "baaaaa…", the box that holds them both keeps growing, and would outgrow any fixed width.
+part span_lemmas
+
+import big { Integer }
+import ./shares { Shares, even_share_divisor }
+
+// The view runs from 0 at its top to this at its bottom. An F64 holds any point in it exactly.
+pub const view_height = 1 << 48
+
+pub data Span { top: Integer, bottom: Integer }
+
+pub fn Span.of_view() -> Span {
+  claim result.top.value() == 0 and result.bottom.value() == view_height
+
+  Span { top: Integer.from_int(0), bottom: Integer.from_int(view_height) }
+}
+
+pub fn Span.height(self) -> Integer {
+  claim result.value() == @length()
+
+  @bottom.sub(@top)
+}
+
+// The height, for claims.
+pub spec fn Span.length(self) -> Int { @bottom.value() - @top.value() }
+
+// Where one of the cuts in `shares` falls in this span.
+pub fn Span.edge(self, shares: Shares, cut: Int) -> Integer {
+  claim result.value() == @top.value() + offset(@length(), cut, shares.total())
+
+  @top.add(floor_div(@height().mul_int(cut), shares.total()))
+}
+
+pub spec fn offset(length: Int, cut: Int, total: Int) -> Int {
+  require total > 0
+
+  (length * cut).floor_div(total)
+}
+
+// The span of a letter's box inside this one.
+pub fn Span.child(self, shares: Shares, letter: Int) -> Span {
+  require 0 <= letter < shares.count()
+  claim @has_child(shares, letter, result)
+
+  Span { top: @edge(shares, shares.cuts[letter]), bottom: @edge(shares, shares.cuts[letter + 1]) }
+}
+
+pub spec fn Span.has_child(self, shares: Shares, letter: Int, child: Span) -> Bool {
+  require 0 <= letter < shares.count()
+
+  child.top.value() == @top.value() + offset(@length(), shares.cuts[letter], shares.total())
+    and child.bottom.value()
+      == @top.value() + offset(@length(), shares.cuts[letter + 1], shares.total())
+}
+
+// The span of the box that has this one as a letter's child.
+pub fn Span.parent(self, shares: Shares, letter: Int) -> Span {
+  require 0 <= letter < shares.count()
+
+  // Backing out doesn't move the box that's left, by even one unit.
+  claim result.has_child(shares, letter, self)
+
+  // The ideal height is seldom whole. Rounded down, it may leave the child one unit short, and
+  // then rounding it up gives a child that's just right.
+  height = floor_div(@height().mul_int(shares.total()), shares.part(letter))
+  spec (from, to) = (shares.cuts[letter], shares.cuts[letter + 1])
+  proof one_height_fits(@length(), height.value(), from, to, shares.total())
+
+  shorter = around(@top, height, shares, letter)
+  if shorter.child(shares, letter).bottom.compare(@bottom) == 0 { return shorter }
+  around(@top, height.add_int(1), shares, letter)
+}
+
+// The span of the given height in which a letter's box begins at `child_top`.
+fn around(child_top: Integer, height: Integer, shares: Shares, letter: Int) -> Span {
+  require 0 <= letter < shares.count()
+  claim result.length() == height.value()
+  claim result.top.value() + offset(height.value(), shares.cuts[letter], shares.total())
+    == child_top.value()
+
+  top = child_top.sub(floor_div(height.mul_int(shares.cuts[letter]), shares.total()))
+  bottom = top.add(height)
+  Span { top, bottom }
+}
+
+fn floor_div(dividend: Integer, divisor: Int) -> Integer {
+  require divisor > 0
+  claim result.value() == dividend.value().floor_div(divisor)
+
+  division = dividend.div_rem_floor(Integer.from_int(divisor)) else panic("the divisor is positive")
+  take division.quotient
+}
+
+// The first child begins where its parent does, the last ends where its parent does, and each of
+// the others ends where the next begins.
+pub proof fn children_fill_their_parent(span: Span, shares: Shares, letter: Int) {
+  require 0 <= letter < shares.count()
+
+  claim span.child(shares, 0).top.value() == span.top.value()
+  claim span.child(shares, shares.count() - 1).bottom.value() == span.bottom.value()
+  claim if letter > 0 {
+    span.child(shares, letter - 1).bottom == span.child(shares, letter).top
+  }
+}
+
+// To within the one unit that rounding may take, every child has 1/20 of an even share.
+pub proof fn every_child_has_room(span: Span, shares: Shares, letter: Int) {
+  require 0 <= letter < shares.count(), span.length() >= 0
+
+  claim (span.child(shares, letter).length() + 1) * even_share_divisor * shares.count()
+    > span.length()
+
+  spec (from, to, total) = (shares.cuts[letter], shares.cuts[letter + 1], shares.total())
+  spec child = span.child(shares, letter).length()
+  spec divisor = even_share_divisor * shares.count()
+  prove child == between(span.length(), from, to, total)
+  prove (to - from) * divisor >= total
+  room_survives_rounding(span.length(), from, to, total, divisor)
+}
+
+pub proof fn parent_gives_back_its_child(span: Span, shares: Shares, letter: Int) {
+  require 0 <= letter < shares.count()
+
+  claim span.parent(shares, letter).child(shares, letter) == span
+
+  equal_by_value(span.parent(shares, letter).child(shares, letter), span)
+}

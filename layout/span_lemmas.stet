@@ -1,0 +1,38 @@
+// The arithmetic behind span.stet's claims.
+part of span
+
+// The length of the child that lies between two cuts.
+spec fn between(length: Int, from: Int, to: Int, total: Int) -> Int {
+  require total > 0
+  claim length * (to - from) - total < result * total < length * (to - from) + total
+
+  offset(length, to, total) - offset(length, from, total)
+}
+
+proof fn room_survives_rounding(length: Int, from: Int, to: Int, total: Int, divisor: Int) {
+  require length >= 0, total > 0, divisor > 0, (to - from) * divisor >= total
+  claim (between(length, from, to, total) + 1) * divisor > length
+
+  spec child = between(length, from, to, total)
+  prove (child + 1) * total > length * (to - from)
+  prove (child + 1) * total * divisor > length * (to - from) * divisor
+  prove length * (to - from) * divisor >= length * total
+}
+
+proof fn one_height_fits(child: Int, length: Int, from: Int, to: Int, total: Int) {
+  require 0 <= from < to <= total, length == (child * total).floor_div(to - from)
+  claim between(length, from, to, total) == child or between(length + 1, from, to, total) == child
+
+  prove length * (to - from) <= child * total < (length + 1) * (to - from)
+  prove between(length, from, to, total) <= child
+  prove between(length + 1, from, to, total) >= child
+  prove offset(length + 1, to, total) <= offset(length, to, total) + 1
+  prove offset(length + 1, from, total) >= offset(length, from, total)
+}
+
+proof fn equal_by_value(a: Span, b: Span) {
+  claim (a == b) == (a.top.value() == b.top.value() and a.length() == b.length())
+
+  a.top.equals_by_value(b.top)
+  a.bottom.equals_by_value(b.bottom)
+}
