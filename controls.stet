@@ -1,0 +1,68 @@
+// Turns what the writer is doing with a pointer or an axis into a direction to go in.
+
+// Positions are fractions of the view, or of the axis. One outside 0 to 1 counts as the nearest
+// edge, since a pointer may well overshoot.
+pub type Input =
+  | pointer(x: F64, y: F64)  // From the top left. Right of the middle goes in, and left backs out.
+  | axis(F64)                // From the top. The middle goes straight in, and both ends stop.
+  | absent                   // The pointer has left or isn't tracked, or the writer has paused.
+
+// Both are from -1 to 1. Going forward closes in on the point that is `down / forward` half views
+// below the crosshair.
+pub data Heading { forward: F64, down: F64 }
+
+pub const at_rest = Heading { forward: 0.0, down: 0.0 }
+
+pub fn Input.is_finite(self) -> Bool {
+  match self {
+    :pointer(x, y) => x.is_finite() and y.is_finite()
+    :axis(position) => position.is_finite()
+    :absent => true
+  }
+}
+
+pub fn Input.heading(self, rest_radius: F64) -> Heading {
+  require @is_finite()
+
+  match self {
+    :pointer(x, y) => pointer_heading(from_middle(x), from_middle(y), 2.0 * rest_radius)
+    :axis(position) => axis_heading(from_middle(position))
+    :absent => at_rest
+  }
+}
+
+fn from_middle(position: F64) -> F64 { 2.0 * position.clamp(0.0, 1.0) - 1.0 }
+
+// Movement fades in between one rest radius and two, so that a tremor at the rim does little.
+fn pointer_heading(right: F64, down: F64, rest_radius: F64) -> Heading {
+  distance = right.hypot(down)
+  if distance <= rest_radius { return at_rest }
+
+  strength = if distance < 2.0 * rest_radius { distance / rest_radius - 1.0 } else { 1.0 }
+  Heading { forward: right * strength, down: down * strength }
+}
+
+data Waypoint { distance: F64, forward: F64, sideways: F64 }
+
+// One axis has to steer, reverse and stop, so it turns further the further it is from its middle.
+// Stopping is at the ends, as they're the easiest places to reach and to stay in.
+const axis_path = [
+  Waypoint { distance: 0.0, forward: 1.0, sideways: 0.0 },
+  Waypoint { distance: 0.4, forward: 1.0, sideways: 1.0 },
+  Waypoint { distance: 0.55, forward: 0.0, sideways: 1.0 },
+  Waypoint { distance: 0.7, forward: -1.0, sideways: 0.0 },
+  Waypoint { distance: 0.8, forward: -1.0, sideways: 0.0 },
+  Waypoint { distance: 0.9, forward: 0.0, sideways: 0.0 },
+]
+
+fn axis_heading(down: F64) -> Heading {
+  distance = down.abs()
+  next = axis_path.find_where(waypoint => waypoint.distance > distance) else return at_rest
+  (from, to) = (axis_path[next - 1], axis_path[next])
+  progress = (distance - from.distance) / (to.distance - from.distance)
+
+  Heading {
+    forward: from.forward + (to.forward - from.forward) * progress,
+    down: (from.sideways + (to.sideways - from.sideways) * progress).copysign(down),
+  }
+}
