@@ -1,0 +1,11 @@
+import big { Integer }
+import ./span { Span, view_height }
+
+// A span whose edges are given as fractions of the view.
+pub fn span_at(top: F64, bottom: F64) -> Span {
+  Span { top: edge_at(top), bottom: edge_at(bottom) }
+}
+
+fn edge_at(fraction: F64) -> Integer {
+  Integer.from_float(fraction * F64(view_height)) else panic("the edge is finite")
+}
