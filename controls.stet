@@ -13,7 +13,7 @@ pub data Heading { forward: F64, down: F64 }
 
 pub const at_rest = Heading { forward: 0.0, down: 0.0 }
 
-pub fn Input.is_finite(self) -> Bool {
+internal fn Input.is_finite(self) -> Bool {
   match self {
     :pointer(x, y) => x.is_finite() and y.is_finite()
     :axis(position) => position.is_finite()
@@ -21,7 +21,7 @@ pub fn Input.is_finite(self) -> Bool {
   }
 }
 
-pub fn Input.heading(self, rest_radius: F64) -> Heading {
+internal fn Input.heading(self, rest_radius: F64) -> Heading {
   require @is_finite()
 
   match self {

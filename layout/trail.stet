@@ -14,8 +14,8 @@ data Level { place: Place, text_size: Size, opening: Opening, letter: Int }
 pub type Trail {
   levels: List<Level>,  // From the root inward.
   pub readonly anchor: Placed,
-  text: Text,          // The anchor's.
-  openings: Openings,  // Of the boxes in view.
+  pub readonly text: Text,  // The anchor's.
+  openings: Openings,       // Of the boxes in view.
 }
 
 // All that it takes to lay out a scene.
