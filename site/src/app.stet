@@ -1,0 +1,70 @@
+// A page to write in by steering. It passes the pointer, the time and English weights to a Writer.
+import steering { Frame, Input, Speed, Writer }
+import ./english
+import ./picture
+
+var input = Input.absent
+var is_single_axis = false
+var speed = 1.5
+var frame = Frame { boxes: [], text: "" }
+
+live shapes = picture.draw(@frame.boxes)
+
+task write {
+  var writer = Writer(english.letters)
+  loop {
+    milliseconds = await Window.next_frame()
+    now = Duration.from_float_seconds(milliseconds / 1000.0)
+      else panic("a frame's time is in range")
+    writer.options.speed = Speed(@speed)
+    @frame = writer.step(@input, now, english.weights_after)
+  }
+}
+
+fn input_at(event: PointerEvent, is_axis: Bool) -> Input {
+  x = event.x / event.width * picture.width / picture.view_width
+  y = event.y / event.height
+  if is_axis { :axis(y) } else { :pointer(x, y) }
+}
+
+view Page() {
+  <main>
+    <h1>"Writing by steering"</h1>
+    <p>
+      if @is_single_axis {
+        "Only height counts. Near the middle steers forward, further out backs up, and the ends stop."
+      } else {
+        "Point at the letters that you want. Go left to back out, and rest in the circle to stop."
+      }
+    </p>
+    <p class="written" role="status">{@frame.text}</p>
+    <Boxes/>
+    <label>"Speed" <input type="range" min="0.5" max="6" step="0.25" value={edit @speed}/></label>
+    <label><input type="checkbox" checked={edit @is_single_axis}/> "Use a single axis"</label>
+  </main>
+}
+
+view Boxes() {
+  <svg
+    viewBox="0 0 {picture.width} {picture.height}"
+    role="img"
+    aria-label="Boxes of letters"
+    on.pointermove={@input = input_at(event, @is_single_axis)}
+    on.pointerleave={@input = :absent}
+  >
+    for index, tile in @shapes.tiles key index {
+      <rect
+        x={tile.x}
+        y={tile.y}
+        width={picture.width - tile.x}
+        height={tile.height}
+        fill="hsl({tile.hue} 60% {tile.lightness}%)"
+      />
+    }
+    <line x1={picture.view_width / 2.0} x2={picture.view_width / 2.0} y1="0" y2={picture.height}/>
+    <circle cx={picture.view_width / 2.0} cy={picture.height / 2.0} r="22"/>
+    for index, label in @shapes.labels key index {
+      <text x={label.x} y={label.y} font-size={label.size}>{label.text}</text>
+    }
+  </svg>
+}

@@ -1,0 +1,14 @@
+import test_tabs { css, open_tab, role, wait }
+
+test "the page opens with letters to steer toward, and no text" with test_tabs {
+  tab = open_tab("/")
+  wait(100ms)
+  expect tab.texts(css("text")).has("h") and tab.texts(css("text")).has("t")
+  expect tab.texts(role(:status)) == [""]
+}
+
+test "the circle that's drawn is the middle of the view, whatever the page's size" {
+  event = PointerEvent { x: 200.0, y: 140.0, width: 432.0, height: 280.0 }
+  expect input_at(event, false) is :pointer(x, y) and (x - 0.5).abs() < 1e-9 and y == 0.5
+  expect input_at(event, true) == :axis(0.5)
+}
