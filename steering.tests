@@ -123,3 +123,28 @@ test "a step whose weights fail can be tried again, as if it had never been" {
   expect writer.step(input, 1.1s, broken) fails ModelDown {}
   expect writer.step(input, 1.1s, even) == undisturbed.step(input, 1.1s, even)
 }
+
+test "a letter can be several characters, and is written and removed whole" {
+  var writer = Writer(["é", "the ", "👩‍🚀", "\n"])
+  expect writer.hold(:pointer(1.0, 0.6), 2.2s).text == "👩‍🚀the "
+  expect writer.hold(:pointer(0.0, 0.5), 1s).text == "👩‍🚀"
+}
+
+test "each of 20,000 letters has room, though one has all the weight" {
+  var writer = Writer(List.filled_by(20_000, index => "<{index}>"), Options { open_height: 1.0 })
+  frame = writer.step(:absent, 0s, _ => List.filled_by(20_000, index => if index == 9 {
+    1e300
+  } else {
+    0.0
+  }))
+
+  expect frame.boxes.size == 20_001
+  expect frame.boxes.all(box => box.bottom - box.top > 0.99 * 0.05 / 20_000.0)
+}
+
+test "the options work at their limits, and so does any time" {
+  var writer = Writer(abcd, Options { speed: 20.0, open_height: 0.001, longest_step: 500ms })
+  _ = writer.step(:absent, Duration.from_ms(Int.min_value()), even)
+  expect writer.step(:pointer(1.0, 1.0 / 3.0), 0s, even).text.starts_with("bbbb")
+  expect writer.step(:pointer(0.0, 0.5), Duration.from_ms(Int.max_value()), even).text == ""
+}
