@@ -17,7 +17,12 @@ task write {
     now = Duration.from_float_seconds(milliseconds / 1000.0)
       else panic("a frame's time is in range")
     writer.options.speed = Speed(@speed)
-    @frame = writer.step(@input, now, english.weights_after)
+
+    // A step that fails has changed nothing, so the next frame can simply try again.
+    @frame = writer.step(@input, now, english.weights_after) catch error {
+      Log.line("skipped a frame: {error}")
+      continue
+    }
   }
 }
 
