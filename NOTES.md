@@ -18,3 +18,17 @@ SPEC.md is silent on these. Each has the answer that the package gives today.
    stalls.
 5. Steering is as precise at the end of a long passage as at its start.
 6. A step that fails costs me neither my text nor my place.
+
+## Other rules
+- Writing starts with no text, and with the root box just as tall as the view. The view can't zoom
+  out past that, or slide off the root's top or bottom.
+- An alphabet has at least two letters, none empty and no two the same. A letter can be any text,
+  and is written and removed whole.
+- If all the weights are zero, the letters share equally. A step fails if a weight is negative or
+  isn't finite, or if there isn't one for each letter.
+- A position outside the view or the axis counts as its nearest edge, and one that isn't finite
+  fails the step.
+- The first step moves nothing. Nor does one whose time is earlier than the last, and later steps
+  count from that earlier time.
+- When two boxes meet exactly on the crosshair, the lower one is written.
+- A frame leaves out the boxes around one that fills the whole view, since it hides them.
