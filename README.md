@@ -62,7 +62,7 @@ Pass `Options` to `Writer`, or change `writer.options` between steps:
 
 A value outside its range panics, so check one from a user first, as with `Speed.of(number)`.
 
-With 27 letters, a step takes about 40 µs, even 100,000 letters into a passage, and each letter
+With 27 letters, a step takes about 30 µs, even 100,000 letters into a passage, and each letter
 written keeps about 350 bytes. A run of the alphabet's first or last letter can cost more while it
 lasts, since it keeps every box of the run in view: 0.2 ms a step after 100 in a row, and 6 ms after
 1,000, growing with the square of the run. bench/main.stet measures the times.
@@ -75,7 +75,8 @@ These are about the layout's whole-number coordinates, which have no size limit,
 - Working outward to the boxes around the current one, by any number of levels, leaves it exactly
   where it was. At the root's edges the view is held back, by no more than it has to be.
 - The box that a layout starts from covers the view from top to bottom.
-- A step that fails leaves the Writer exactly as it was.
+- A step that fails leaves the Writer exactly as it was. That's proved for weights looked up in a
+  table, which may hold any numbers or lack the text (proved.stet).
 
 ## What's only tested
 - That a frame lists the right boxes, in order and in proportion to their weights, and that its

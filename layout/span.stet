@@ -105,6 +105,9 @@ pub proof fn children_fill_their_parent(span: Span, shares: Shares, letter: Int)
   claim if letter > 0 {
     span.child(shares, letter - 1).bottom == span.child(shares, letter).top
   }
+
+  // The prover can find this by itself, but only by a long search.
+  last_cut_is_the_end(span.length(), shares.total())
 }
 
 // To within the one unit that rounding may take, every child has 1/20 of an even share.
@@ -115,13 +118,11 @@ pub proof fn every_child_has_room(span: Span, shares: Shares, letter: Int) {
     > span.length()
 
   spec (from, to, total) = (shares.cuts[letter], shares.cuts[letter + 1], shares.total())
-  spec child = span.child(shares, letter).length()
   spec divisor = even_share_divisor * shares.count()
-  prove child == between(span.length(), from, to, total)
-  prove (to - from) * divisor >= total
   room_survives_rounding(span.length(), from, to, total, divisor)
 }
 
+// Backing out of a box and going in again ends in the very same place.
 pub proof fn parent_gives_back_its_child(span: Span, shares: Shares, letter: Int) {
   require 0 <= letter < shares.count()
 

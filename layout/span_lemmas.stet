@@ -14,9 +14,7 @@ proof fn room_survives_rounding(length: Int, from: Int, to: Int, total: Int, div
   claim (between(length, from, to, total) + 1) * divisor > length
 
   spec child = between(length, from, to, total)
-  prove (child + 1) * total > length * (to - from)
   prove (child + 1) * total * divisor > length * (to - from) * divisor
-  prove length * (to - from) * divisor >= length * total
 }
 
 proof fn one_height_fits(child: Int, length: Int, from: Int, to: Int, total: Int) {
@@ -24,8 +22,12 @@ proof fn one_height_fits(child: Int, length: Int, from: Int, to: Int, total: Int
   claim between(length, from, to, total) == child or between(length + 1, from, to, total) == child
 
   prove length * (to - from) <= child * total < (length + 1) * (to - from)
+
+  // The shorter parent's child isn't too tall, and the taller parent's isn't too short.
   prove between(length, from, to, total) <= child
   prove between(length + 1, from, to, total) >= child
+
+  // They differ by at most one unit, so they can't skip the height that's wanted.
   prove offset(length + 1, to, total) <= offset(length, to, total) + 1
   prove offset(length + 1, from, total) >= offset(length, from, total)
 }
@@ -35,4 +37,9 @@ proof fn equal_by_value(a: Span, b: Span) {
 
   a.top.equals_by_value(b.top)
   a.bottom.equals_by_value(b.bottom)
+}
+
+proof fn last_cut_is_the_end(length: Int, total: Int) {
+  require total > 0
+  claim offset(length, total, total) == length
 }

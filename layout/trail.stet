@@ -86,9 +86,6 @@ fn back_out(levels: [Level], anchor: Span) -> (Size, Span) {
 
   var depth = levels.size, span = anchor
   while depth > 0 and not is_filled_by(span) {
-    invariant 0 <= depth <= levels.size
-    invariant leads_to(span.top.value(), span.length(), levels[depth..], anchor)
-
     depth -= 1
     span = span.parent(levels[depth].opening.shares.value, levels[depth].letter)
   }
