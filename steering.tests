@@ -111,6 +111,11 @@ test "positions and weights that mean nothing are refused" {
   expect writer.step(:absent, 0s, _ => [-1.0, 1.0]) fails :bad_weight(0)
 }
 
+test "a refusal says what was wrong" {
+  expect "{AlphabetError.repeated_letter("a")}" == `the letter "a" is in the alphabet twice`
+  expect "{StepError.wrong_weight_count(27, 26)}" == "expected 27 weights, but got 26"
+}
+
 data ModelDown {}
 
 fn broken(_text: Str) -> List<F64> { fail ModelDown {} }
