@@ -131,6 +131,9 @@ pub fn Writer.step<E>(
 }
 
 fn checked_shares(weights: [F64], letter_count: Int) -> Shares {
+  claim succeeds == (weights.size == letter_count and weights.all(is_weight))
+  claim if succeeds { result.count() == letter_count }
+
   if weights.size != letter_count {
     fail StepError.wrong_weight_count(letter_count, weights.size)
   }

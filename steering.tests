@@ -111,6 +111,19 @@ test "positions and weights that mean nothing are refused" {
   expect writer.step(:absent, 0s, _ => [-1.0, 1.0]) fails :bad_weight(0)
 }
 
+test "too many weights are refused, as are too few" {
+  var writer = Writer(abcd)
+  count = each(0, 3, 5, 40)
+  expect writer.step(:absent, 0s, _ => List.filled(count, 1.0)) fails :wrong_weight_count(4, count)
+}
+
+test "bad weights are refused for a box at any depth, and not only for the root" {
+  var writer = Writer(abcd, Options { open_height: 0.05 })
+  bad: List<F64> = each([1.0, 1.0, 1.0, 1.0, 0.0], [1.0, 1.0, 1.0, -1.0])
+  problem: StepError = if bad.size == 5 { :wrong_weight_count(4, 5) } else { :bad_weight(3) }
+  expect writer.step(:absent, 0s, text => if text == "dc" { bad } else { even(text) }) fails problem
+}
+
 test "a refusal says what was wrong" {
   expect "{AlphabetError.repeated_letter("a")}" == `the letter "a" is in the alphabet twice`
   expect "{StepError.wrong_weight_count(27, 26)}" == "expected 27 weights, but got 26"
