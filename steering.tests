@@ -73,6 +73,27 @@ test "nothing moves while the pointer rests or is away" {
   expect writer.hold(each(Input.absent, Input.pointer(0.52, 0.48)), 5s) == before
 }
 
+test "the first step after a pause moves by one frame, however long the pause was" {
+  var paused = Writer(abcd)
+  _ = paused.hold(:pointer(0.9, 0.3), 1s)
+  var steady = copy paused
+  pause = each(20ms, 60ms, 5s)
+  _ = paused.hold(each(Input.absent, Input.pointer(0.5, 0.5), Input.axis(1.0)), pause)
+
+  input = Input.pointer(1.0, 0.3)
+  expect paused.step(input, 1.02s + pause, even) == steady.step(input, 1.02s, even)
+}
+
+test "time that passes while the speed is zero isn't made up for later" {
+  var paused = Writer(abcd)
+  _ = paused.step(:absent, 0s, even)
+  var steady = copy paused
+  paused.options.speed = 0.0
+  _ = paused.hold(:pointer(1.0, 0.3), 1s)
+  paused.options.speed = 2.0
+  expect paused.step(:pointer(1.0, 0.3), 1.02s, even) == steady.step(:pointer(1.0, 0.3), 20ms, even)
+}
+
 test "a stall counts as one longest step" {
   var stalled = Writer(abcd)
   _ = stalled.step(:absent, 0s, even)
