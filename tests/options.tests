@@ -1,0 +1,73 @@
+// Each option does what README.md says, across its whole range.
+import steering { Frame, Input, Options, Writer }
+
+const letters: List<Text> = ["a", "b"]
+
+fn even(_text: Str) -> List<F64> { [1.0, 1.0] }
+
+// The frame after one step from the start. The options are given either way that a caller can.
+fn first_move(options: Options, input: Input, time: Duration) -> Frame {
+  is_set_later = each(false, true)
+  var writer = Writer(letters, if is_set_later { Options {} } else { options })
+  _ = writer.step(:absent, 0s, even)
+  if is_set_later { writer.options = options }
+  writer.step(input, time, even)
+}
+
+// Whether the boxes have doubled this many times. It can tell up to two, from the first letter's
+// box, which starts at half the view's height.
+fn has_doubled(frame: Frame, times: F64) -> Bool {
+  box = frame.boxes.first_where(box => box.depth == 1) else panic("the root is open")
+  ((4.0 * (1.0 - box.left)).log2() - times).abs() < 1e-9
+}
+
+test "the defaults are those in the README" {
+  expect Options {}
+    == Options { speed: 2.0, rest_radius: 0.04, open_height: 0.1, longest_step: 100ms }
+}
+
+test "the speed is the number of doublings in a second, however slow" {
+  speed = each(0.0, 0.001, 0.25, 0.9, 2.0, 20.0)
+  input = each(Input.pointer(1.0, 0.5), Input.axis(0.5))
+  expect has_doubled(first_move(Options { speed }, input, 50ms), speed / 20.0)
+}
+
+test "a pointer rests within the rest radius, and is at full strength from twice as far" {
+  rest_radius = each(0.001, 0.02, 0.04, 0.1, 0.25)
+  (distance, strength) = each((0.99, 0.0), (1.5, 0.5), (2.0, 1.0))
+  right = distance * rest_radius
+  frame = first_move(Options { rest_radius }, :pointer(0.5 + right, 0.5), 100ms)
+  expect has_doubled(frame, 0.2 * 2.0 * right * strength)
+}
+
+test "with no rest radius, the least move from the crosshair counts" {
+  expect has_doubled(first_move(Options { rest_radius: 0.0 }, :pointer(0.5001, 0.5), 100ms), 4e-5)
+}
+
+test "a tremor in any direction within a wide rest radius moves nothing" {
+  var writer = Writer(letters, Options { rest_radius: 0.25 })
+  _ = writer.step(:absent, 0s, even)
+  for tick in 1..10 { _ = writer.step(:pointer(1.0, 0.4), 100ms * tick, even) }
+
+  still = writer.step(:absent, 1s, even)
+  for tick in 11..50 {
+    input = Input.pointer(0.5 + 0.249 * F64(tick).cos(), 0.5 + 0.249 * F64(tick).sin())
+    expect writer.step(input, 100ms * tick, even) == still
+  }
+}
+
+test "a step counts for its own time or the longest step, whichever is less" {
+  longest_step = each(1ms, 20ms, 100ms, 500ms)
+  time = each(250us, 16ms, 99ms, 300ms, 1h)
+  frame = first_move(Options { longest_step }, :pointer(1.0, 0.5), time)
+  expect has_doubled(frame, 2.0 * min(time, longest_step).float_seconds())
+}
+
+// The boxes at depth n are 2^-n of the view.
+test "a box opens once it's as tall as the open height, and not before" {
+  (open_height, deepest) =
+    each((1.0, 1), (0.501, 1), (0.5, 2), (0.126, 3), (0.125, 4), (0.1, 4), (0.01, 7), (0.001, 10))
+
+  frame = first_move(Options { open_height }, :absent, 0s)
+  expect frame.boxes.size == (2 << deepest) - 1
+}
