@@ -1,5 +1,6 @@
 // Drives a Writer as a caller would, and checks the rules on every frame from what it returns.
 import steering { Frame, Input, LetterBox, Options, Writer }
+import ./steered { Move, steered }
 
 const alphabet = "abcd"
 const doublings = 0.5  // In each step, at full speed.
@@ -52,7 +53,10 @@ pub fn Watcher.step(edit self, input: Input) {
   boxes = name_boxes(frame)
   check_nesting(boxes, model)
   check_text(boxes, frame.text)
-  if not @boxes.is_empty() { check_movement(@boxes, boxes, input) }
+  if not @boxes.is_empty() {
+    check_movement(@boxes, boxes, steered(input, 0.0, doublings))
+  }
+
   (@requests, @boxes, @text) = (requests, boxes, frame.text)
 }
 
@@ -124,35 +128,58 @@ fn check_text(boxes: [Named], text: Str) {
   expect boxes.any(named => named.text == text)
 }
 
-// Every edge that's in both frames has gone where it was steered. Against the root's top or bottom
-// it may be held back, and an axis's headings aren't modeled, so those only have a speed limit.
-fn check_movement(before: [Named], after: [Named], input: Input) {
+// Every box that's in both frames has gone where it was steered, or as far as the root allows.
+fn check_movement(before: [Named], after: [Named], wanted: Move) {
   earlier = Map.of(before, named => (named.text, named.box))
-  is_free = not is_at_wall(after)
-  for named in after {
-    was = earlier.get(named.text) else continue
-    for (from, to) in [(was.top, named.box.top), (was.bottom, named.box.bottom)] {
+  pairs = after.filter_map(named => earlier.get(named.text).map(was => (was, named.box)))
+  expect not pairs.is_empty()
+
+  allowed = allowed_move(wanted, pairs, after)
+  for (was, box) in pairs {
+    for (from, to) in [(was.top, box.top), (was.bottom, box.bottom)] {
       expect (to - from).abs() < (2.0).pow(doublings) - 1.0 + 1e-9
-      if is_free and 0.0 < from < 1.0 and input is :pointer(x, y) {
-        expect (to - steered(from, x, y).clamp(0.0, 1.0)).abs() < 1e-9
-      }
+      if 0.0 < from < 1.0 { expect (to - allowed.of(from).clamp(0.0, 1.0)).abs() < 1e-9 }
+    }
+
+    if was.left > 0.0 {
+      expect (height(box) - min(height(was) * allowed.scale, 2.0)).abs() < 1e-9
     }
   }
-
-  expect after.any(named => earlier.has(named.text))
 }
 
-// Whether the view's very top is in "aaa…", or its very bottom in "ddd…".
-fn is_at_wall(boxes: [Named]) -> Bool {
-  topmost = boxes.last_where(named => named.box.top == 0.0) else panic("the first box is there")
-  topmost.text.bytes.all(byte => byte == 'a')
-    or boxes[boxes.size - 1].text.bytes.all(byte => byte == 'd')
+// A move may differ from what was wanted only if it ends exactly against the root's edge, and what
+// was wanted would have gone past that edge.
+fn allowed_move(wanted: Move, pairs: [(LetterBox, LetterBox)], after: [Named]) -> Move {
+  topmost = after.last_where(named => named.box.top == 0.0) else panic("the first box is there")
+  is_at_top = is_whole_run(topmost, "a")
+  is_at_bottom = is_whole_run(after[after.size - 1], "d")
+  if not is_at_top and not is_at_bottom { return wanted }
+
+  measurable = pairs.filter(((was, box)) => real_top(was) is not none and real_top(box) is not none)
+  (was, box) = measurable.min_by(((was, _)) => was.left) else return wanted
+  (from, to) = (real_top(was) else panic("it's known"), real_top(box) else panic("it's known"))
+
+  // The root can't shrink any further.
+  if is_at_top and is_at_bottom {
+    scale = height(box) / height(was)
+    expect scale > wanted.scale - 1e-9
+    return Move { scale, shift: to - from * scale }
+  }
+
+  held_back = to - wanted.of(from)
+  expect if is_at_top { held_back < 1e-9 } else { held_back > -1e-9 }
+  Move { ..wanted, shift: wanted.shift + held_back }
 }
 
-// Boxes grow around the place where a line from the crosshair through the pointer meets the right
-// side of the view.
-fn steered(edge: F64, x: F64, y: F64) -> F64 {
-  if x == 0.5 { return edge - (y - 0.5) * doublings * (2.0).ln() }
-  center = 0.5 + (y - 0.5) * 0.5 / (x - 0.5)
-  center + (edge - center) * (2.0).pow(doublings * (2.0 * x - 1.0))
+// Whether a box is wholly in view, and its text is only this letter. If that's the first letter or
+// the last, the box shares an edge with the root.
+fn is_whole_run(named: Named, letter: Str) -> Bool {
+  box = named.box
+  box.bottom - box.top == height(box) and named.text == letter.repeat(box.depth)
+}
+
+// Where the box's top is, even if that's above the view, when the frame shows enough to tell.
+fn real_top(box: LetterBox) -> F64? {
+  if box.left == 0.0 { return none }
+  if box.top > 0.0 { box.top } else if box.bottom < 1.0 { box.bottom - height(box) } else { none }
 }
