@@ -1,10 +1,19 @@
 // Where an input should take the boxes, worked out plainly and without the package's own code.
-import steering { Input }
+import steering { Input, Options }
 
 // Takes each edge to `edge * scale + shift`, in fractions of the view.
 pub data Move { scale: F64, shift: F64 }
 
 pub fn Move.of(self, edge: F64) -> F64 { edge * @scale + @shift }
+
+// The doublings that full speed would make in one step.
+pub fn doublings_in(time: Duration, options: Options) -> F64 {
+  if time < 0s {
+    0.0
+  } else {
+    options.speed * min(time, options.longest_step).float_seconds()
+  }
+}
 
 // Boxes grow around the place where a line from the crosshair along the heading meets the right
 // side of the view.

@@ -1,5 +1,6 @@
-import steering { Input }
-import ./watcher { Model, Watcher }
+import random
+import steering { Input, Options }
+import ./watcher { Alphabet, Model, Watcher }
 
 type Tenths = Int where 0 <= it <= 10
 type Hundredths = Int where 0 <= it <= 100
@@ -29,6 +30,98 @@ test "the rules hold wherever the writer goes, and there's always a way back" (
   // Going straight back at full speed undoes any zoom in as many steps.
   for _ in 0..=steps { watcher.step(:pointer(0.0, 0.5)) }
   expect watcher.text == "" and watcher.boxes[0].box.left == 0.5
+}
+
+table Pace | speed: F64 {
+  still    | 0.0
+  slow     | 0.3
+  usual    | 2.0
+  brisk    | 7.0
+  fastest  | 20.0
+}
+
+table Hand | rest_radius: F64 {
+  steady   | 0.0
+  usual    | 0.04
+  shaky    | 0.25
+}
+
+table Detail | open_height: F64 {
+  fine       | 0.03
+  usual      | 0.1
+  coarse     | 0.6
+  least      | 1.0
+}
+
+table Patience | longest_step: Duration {
+  short        | 10ms
+  usual        | 100ms
+  long         | 500ms
+}
+
+table Gap  | time: Duration {
+  smooth   | 16ms
+  slow     | 90ms
+  stall    | 1h
+  repeat   | 0s
+  set_back | -2s
+}
+
+data Leg {
+  pace: Pace,
+  hand: Hand,
+  detail: Detail,
+  patience: Patience,
+  control: Control,
+  gaps: Gaps,
+}
+
+type Gaps = List<Gap> where it.size <= 5
+type Legs = List<Leg> where it.size <= 8
+
+fn travel(edit watcher: Watcher, leg: Leg) {
+  watcher.writer.options = Options {
+    speed: leg.pace.speed,
+    rest_radius: leg.hand.rest_radius,
+    open_height: leg.detail.open_height,
+    longest_step: leg.patience.longest_step,
+  }
+
+  for gap in leg.gaps { watcher.step(input_of(leg.control), gap.time) }
+}
+
+test "the rules hold for any alphabet and options, and however the frames are timed" (
+  alphabet: Alphabet,
+  model: Model,
+  lead_in: StepCount,
+  legs: Legs,
+) {
+  var watcher = Watcher(model, alphabet)
+  for _ in 1..lead_in { watcher.step(:pointer(1.0, 0.45)) }
+  for leg in legs { travel(edit watcher, leg) }
+
+  // This is ten doublings a step, which no step above exceeds.
+  watcher.writer.options = Options { speed: 20.0, longest_step: 500ms }
+  for _ in 0..=legs.sum(leg => leg.gaps.size) { watcher.step(:pointer(0.0, 0.5), 500ms) }
+  expect watcher.text == "" and watcher.boxes[0].box.left == 0.5
+}
+
+// Generated journeys are mostly short and slow, so these are long and have every kind of leg.
+test "the rules hold on long journeys with each alphabet and model" {
+  (alphabet, model) = (each(Alphabet.all), each(Model.all))
+  var watcher = Watcher(model, alphabet), rng = random.new(u64(Int(alphabet) * 10 + Int(model)))
+  for _ in 0..60 {
+    (x, y, position) = (rng.below(11), rng.below(11), rng.below(101))
+    controls: List<Control> = [:pointer(x, y), :forward(y), :axis(position), :absent]
+    travel(edit watcher, Leg {
+      pace: Pace.all[rng.below(5)],
+      hand: Hand.all[rng.below(3)],
+      detail: Detail.all[rng.below(4)],
+      patience: Patience.all[rng.below(3)],
+      control: controls[rng.below(4)],
+      gaps: List.filled_by(4, _ => Gap.all[rng.below(5)]),
+    })
+  }
 }
 
 test "every position of the axis moves the boxes exactly as it should" {

@@ -1,25 +1,37 @@
 // Drives a Writer as a caller would, and checks the rules on every frame from what it returns.
 import steering { Frame, Input, LetterBox, Options, Writer }
-import ./steered { Move, steered }
+import ./steered { Move, doublings_in, steered }
 
-const alphabet = "abcd"
-const doublings = 0.5  // In each step, at full speed.
+// Within each of these no letter begins another, so a text names just one box.
+pub type Alphabet = four | two | mixed | english
+
+fn letters_of(alphabet: Alphabet) -> List<Text> {
+  match alphabet {
+    :four => ["a", "b", "c", "d"]
+    :two => ["1", "0"]
+    :mixed => ["é", "the ", "\n", "👩‍🚀", "to", "字", "è"]
+    :english => "abcdefghijklmnopqrstuvwxyz ".char_list().map(c => "{c}")
+  }
+}
+
+// A step of 100ms is half a doubling.
+const usual_options = Options { speed: 5.0, rest_radius: 0.0, open_height: 0.25 }
 
 pub type Model =
   | even
   | by_text  // The weights depend on the text, and some are zero.
   | fickle   // They're different every time that they're asked for.
-  | certain  // They're all on "c".
+  | certain  // They're all on the middle letter.
 
-fn weights_of(model: Model, text: Str, request: Int) -> List<F64> {
+fn weights_of(model: Model, count: Int, text: Str, request: Int) -> List<F64> {
   seed = match model {
-    :even => return [1.0, 1.0, 1.0, 1.0]
-    :certain => return [0.0, 0.0, 1.0, 0.0]
+    :even => return List.filled(count, 1.0)
+    :certain => return List.filled_by(count, letter => if letter == count / 2 { 1.0 } else { 0.0 })
     :by_text => text.size * 31 + text.last_bytes(3).bytes.sum(byte => Int(byte) * Int(byte))
     :fickle => request
   }
 
-  List.filled_by(alphabet.size, letter => F64((seed * (letter + 3) + letter) % 7))
+  List.filled_by(count, letter => F64((seed * (letter + 3) + letter) % 7))
 }
 
 // A box, and the text that it stands for.
@@ -27,46 +39,57 @@ pub data Named { text: Text, box: LetterBox }
 
 pub data Watcher {
   writer: Writer,
+  letters: List<Text>,
   model: Model,
   now: Duration = 0s,
   requests: Int = 0,
+  answers: Map<Text, List<F64>> = Map(),  // The latest weights that were given for each text.
   text: Text = "",
   boxes: List<Named> = [],
 }
 
-pub fn Watcher.new(model: Model) -> Watcher {
-  options = Options { speed: doublings * 10.0, rest_radius: 0.0, open_height: 0.25 }
-  var watcher = Watcher { writer: Writer(alphabet.char_list().map(c => "{c}"), options), model }
+pub fn Watcher.new(model: Model, alphabet: Alphabet = :four) -> Watcher {
+  letters = letters_of(alphabet)
+  var watcher = Watcher { writer: Writer(letters, usual_options), letters, model }
   watcher.step(:absent)
   watcher
 }
 
-pub fn Watcher.step(edit self, input: Input) {
-  @now += 100ms
-  var requests = @requests
-  model = @model
+pub fn Watcher.step(edit self, input: Input, time: Duration = 100ms) {
+  @now += time
+  var asked = List<Text>()
   frame = @writer.step(input, @now, text => {
-    requests += 1
-    weights_of(model, text, requests)
+    @requests += 1
+    asked.push(text)
+    weights = weights_of(@model, @letters.size, text, @requests)
+    @answers[text] = weights
+    weights
   })
 
   boxes = name_boxes(frame)
-  check_nesting(boxes, model)
+  @check_nesting(boxes)
   check_text(boxes, frame.text)
-  if not @boxes.is_empty() {
-    check_movement(@boxes, boxes, steered(input, 0.0, doublings))
-  }
-
-  (@requests, @boxes, @text) = (requests, boxes, frame.text)
+  @check_requests(boxes, asked)
+  if not @boxes.is_empty() { @check_movement(boxes, input, time) }
+  (@boxes, @text) = (boxes, frame.text)
 }
 
+// The first box's text is the frame's, less the letters of the written boxes inside it.
 fn name_boxes(frame: Frame) -> List<Named> {
-  var text: Text = frame.text[..frame.boxes[0].depth]
-  frame.boxes.map(box => {
-    text.truncate(box.depth - box.letter.size)
-    text.add(box.letter)
-    Named { text, box }
-  })
+  inner_size = frame.boxes[1..].sum(box => if box.is_written { box.letter.size } else { 0 })
+  var path: List<Text> = [frame.text[..frame.text.size - inner_size]]
+  expect path[0].ends_with(frame.boxes[0].letter)
+
+  var named: List<Named> = [Named { text: path[0], box: frame.boxes[0] }]
+  for box in frame.boxes[1..] {
+    level = box.depth - frame.boxes[0].depth
+    text = path[level - 1] + box.letter
+    path.truncate(level)
+    path.push(text)
+    named.push(Named { text, box })
+  }
+
+  named
 }
 
 fn children_of(boxes: [Named], parent: Int) -> List<LetterBox> {
@@ -79,43 +102,43 @@ fn children_of(boxes: [Named], parent: Int) -> List<LetterBox> {
 // This is the box's whole height, even if it's cut off, up to twice the view's.
 fn height(box: LetterBox) -> F64 { 2.0 * (1.0 - box.left) }
 
-fn check_nesting(boxes: [Named], model: Model) {
+fn Watcher.check_nesting(self, boxes: [Named]) {
   expect boxes[0].box.top == 0.0 and boxes[0].box.bottom == 1.0
   expect boxes[0].box.left == 0.0 or boxes[0].box.depth == 0
 
   for index, named in boxes {
     parent = named.box
     children = children_of(boxes, index)
-    expect children.is_empty() == (height(parent) < 0.25)
+    expect children.is_empty() == (height(parent) < @writer.options.open_height)
     if children.is_empty() { continue }
 
     // Only the side of the view can hide the first letters or the last.
     first = children[0].letter_index else panic("only the root has no letter")
     expect first == 0 or parent.top == 0.0
-    expect first + children.size == alphabet.size or parent.bottom == 1.0
+    expect first + children.size == @letters.size or parent.bottom == 1.0
 
+    weights = @answers.get(named.text) else panic("an open box has been asked about")
     var edge = parent.top
     for offset, child in children {
       letter = first + offset
-      expect child.letter_index == letter and child.letter == alphabet[letter..letter + 1]
+      expect child.letter_index == letter and child.letter == @letters[letter]
       expect child.top == edge and child.bottom > edge
       edge = child.bottom
-      if parent.left > 0.0 {
-        check_share(height(child) / height(parent), model, named.text, letter)
-      }
+      if parent.left > 0.0 { check_share(height(child) / height(parent), weights, letter) }
     }
 
     expect edge == parent.bottom
   }
 }
 
-fn check_share(share: F64, model: Model, text: Str, letter: Int) {
-  expect share > 0.05 / 4.0 - 1e-9
-  if model == :fickle { return }
+fn check_share(share: F64, weights: [F64], letter: Int) {
+  even = 1.0 / F64(weights.size)
+  expect share > 0.05 * even - 1e-9
 
-  weights = weights_of(model, text, 0)
-  sum = weights[0] + weights[1] + weights[2] + weights[3]
-  expect (share - (0.95 * weights[letter] / sum + 0.05 / 4.0)).abs() < 1e-8
+  var sum = 0.0
+  for weight in weights { sum += weight }
+  likelihood = if sum == 0.0 { even } else { weights[letter] / sum }
+  expect (share - (0.95 * likelihood + 0.05 * even)).abs() < 1e-8
 }
 
 fn check_text(boxes: [Named], text: Str) {
@@ -128,16 +151,47 @@ fn check_text(boxes: [Named], text: Str) {
   expect boxes.any(named => named.text == text)
 }
 
-// Every box that's in both frames has gone where it was steered, or as far as the root allows.
-fn check_movement(before: [Named], after: [Named], wanted: Move) {
-  earlier = Map.of(before, named => (named.text, named.box))
-  pairs = after.filter_map(named => earlier.get(named.text).map(was => (was, named.box)))
-  expect not pairs.is_empty()
+// Weights are asked for once for each box that opens, and never for one that stays open.
+fn Watcher.check_requests(self, after: [Named], asked: [Text]) {
+  expect Set.of(asked).size == asked.size
+  for text in asked { expect is_open(after, text) and not is_open(@boxes, text) }
+  for named in after {
+    if height(named.box) >= @writer.options.open_height {
+      expect asked.has(named.text) or is_open(@boxes, named.text)
+    }
+  }
+}
 
-  allowed = allowed_move(wanted, pairs, after)
+// The boxes around the first one are open too, though a frame leaves them out.
+fn is_open(boxes: [Named], text: Str) -> Bool {
+  boxes.any(named => named.text.size > text.size and named.text.starts_with(text))
+}
+
+// Every box that's in both frames has gone where it was steered, or as far as the root allows.
+fn Watcher.check_movement(self, after: [Named], input: Input, time: Duration) {
+  earlier = Map.of(@boxes, named => (named.text, named.box))
+  pairs = after.filter_map(named => earlier.get(named.text).map(was => (was, named.box)))
+  doublings = doublings_in(time, @writer.options)
+
+  // Only a long step can leave every box behind, and then the letters have to be counted afresh.
+  if pairs.is_empty() {
+    expect doublings > 0.5
+    expect after[0].box.depth == count_letters(after[0].text, @letters)
+  }
+
+  wanted = steered(input, @writer.options.rest_radius, doublings)
+  known = allowed_move(wanted, pairs, after, @letters)
+
+  // After a long step, or if only large boxes are open, the two frames may share no edge.
+  expect known is not none or doublings > 0.5 or @writer.options.open_height > 0.25
   for (was, box) in pairs {
+    expect box.depth == was.depth and box.letter_index == was.letter_index
     for (from, to) in [(was.top, box.top), (was.bottom, box.bottom)] {
       expect (to - from).abs() < (2.0).pow(doublings) - 1.0 + 1e-9
+    }
+
+    allowed = known else continue
+    for (from, to) in [(was.top, box.top), (was.bottom, box.bottom)] {
       if 0.0 < from < 1.0 { expect (to - allowed.of(from).clamp(0.0, 1.0)).abs() < 1e-9 }
     }
 
@@ -148,15 +202,20 @@ fn check_movement(before: [Named], after: [Named], wanted: Move) {
 }
 
 // A move may differ from what was wanted only if it ends exactly against the root's edge, and what
-// was wanted would have gone past that edge.
-fn allowed_move(wanted: Move, pairs: [(LetterBox, LetterBox)], after: [Named]) -> Move {
+// was wanted would have gone past that edge. This is none if the frames don't show how far it was.
+fn allowed_move(
+  wanted: Move,
+  pairs: [(LetterBox, LetterBox)],
+  after: [Named],
+  letters: [Text],
+) -> Move? {
   topmost = after.last_where(named => named.box.top == 0.0) else panic("the first box is there")
-  is_at_top = is_whole_run(topmost, "a")
-  is_at_bottom = is_whole_run(after[after.size - 1], "d")
+  is_at_top = is_whole_run(topmost, letters[0])
+  is_at_bottom = is_whole_run(after[after.size - 1], letters[letters.size - 1])
   if not is_at_top and not is_at_bottom { return wanted }
 
   measurable = pairs.filter(((was, box)) => real_top(was) is not none and real_top(box) is not none)
-  (was, box) = measurable.min_by(((was, _)) => was.left) else return wanted
+  (was, box) = try measurable.min_by(((was, _)) => was.left)
   (from, to) = (real_top(was) else panic("it's known"), real_top(box) else panic("it's known"))
 
   // The root can't shrink any further.
@@ -182,4 +241,15 @@ fn is_whole_run(named: Named, letter: Str) -> Bool {
 fn real_top(box: LetterBox) -> F64? {
   if box.left == 0.0 { return none }
   if box.top > 0.0 { box.top } else if box.bottom < 1.0 { box.bottom - height(box) } else { none }
+}
+
+fn count_letters(text: Str, letters: [Text]) -> Int {
+  var count = 0, at = 0
+  while at < text.size {
+    letter = letters.first_where(letter => text[at..].starts_with(letter))
+      else panic("the text is made of letters")
+    (count, at) = (count + 1, at + letter.size)
+  }
+
+  count
 }
