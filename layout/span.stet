@@ -41,10 +41,31 @@ pub spec fn offset(length: Int, cut: Int, total: Int) -> Int {
   (length * cut).floor_div(total)
 }
 
+// A span as claims see it.
+pub spec data Extent { top: Int, bottom: Int }
+
+pub spec fn Span.extent(self) -> Extent { Extent { top: @top.value(), bottom: @bottom.value() } }
+
+// Where a letter's box begins. For the number of letters, it's where the last one ends.
+pub spec fn Extent.cut(self, shares: Shares, letter: Int) -> Int {
+  opaque
+
+  require 0 <= letter <= shares.count()
+
+  @top + offset(@bottom - @top, shares.cuts[letter], shares.total())
+}
+
+pub spec fn Extent.child(self, shares: Shares, letter: Int) -> Extent {
+  require 0 <= letter < shares.count()
+
+  Extent { top: @cut(shares, letter), bottom: @cut(shares, letter + 1) }
+}
+
 // The span of a letter's box inside this one.
 pub fn Span.child(self, shares: Shares, letter: Int) -> Span {
   require 0 <= letter < shares.count()
   claim @has_child(shares, letter, result)
+  claim result.extent() == @extent().child(shares, letter)
 
   Span { top: @edge(shares, shares.cuts[letter]), bottom: @edge(shares, shares.cuts[letter + 1]) }
 }
@@ -108,6 +129,20 @@ pub proof fn children_fill_their_parent(span: Span, shares: Shares, letter: Int)
 
   // The prover can find this by itself, but only by a long search.
   last_cut_is_the_end(span.length(), shares.total())
+}
+
+// The cuts run from a box's top to its bottom, and never go back up.
+pub proof fn cuts_are_in_order(box: Extent, shares: Shares) {
+  require box.top <= box.bottom
+
+  claim box.cut(shares, 0) == box.top and box.cut(shares, shares.count()) == box.bottom
+  claim every i in 0..=shares.count() {
+    every j in i..=shares.count() { box.cut(shares, i) <= box.cut(shares, j) }
+  } by {
+    later_cut_is_lower(box, shares, i, j)
+  }
+
+  last_cut_is_the_end(box.bottom - box.top, shares.total())
 }
 
 // To within the one unit that rounding may take, every child has 1/20 of an even share.

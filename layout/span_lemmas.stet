@@ -43,3 +43,10 @@ proof fn last_cut_is_the_end(length: Int, total: Int) {
   require total > 0
   claim offset(length, total, total) == length
 }
+
+proof fn later_cut_is_lower(box: Extent, shares: Shares, earlier: Int, later: Int) {
+  require box.top <= box.bottom, 0 <= earlier <= later <= shares.count()
+  claim box.cut(shares, earlier) <= box.cut(shares, later)
+
+  prove shares.cuts[earlier] <= shares.cuts[later]
+}

@@ -5,7 +5,7 @@
 // left side.
 import big { Integer }
 import ./shares { Shares }
-import ./span { Span, view_height }
+import ./span { Extent, Span, cuts_are_in_order, view_height }
 
 const crosshair = view_height / 2
 const full_width = 2 * view_height
@@ -30,12 +30,19 @@ pub fn is_as_tall_as(span: Span, height: Int) -> Bool {
 
 // Whether the box is under the crosshair, so that its letter is part of the text.
 pub fn is_written(span: Span) -> Bool {
-  claim result
-    == (span.top.value() <= crosshair < span.bottom.value() and span.length() >= view_height)
+  claim result == is_under_crosshair(span.extent())
 
   at_most(span.top, crosshair)
     and not at_most(span.bottom, crosshair)
     and is_as_tall_as(span, view_height)
+}
+
+pub spec fn is_under_crosshair(box: Extent) -> Bool {
+  box.top <= crosshair < box.bottom and box.bottom - box.top >= view_height
+}
+
+pub spec fn is_visible(box: Extent) -> Bool {
+  box.top <= box.bottom and box.bottom > 0 and box.top < view_height
 }
 
 // Whether the box fills the whole view, and so hides everything around it.
@@ -52,12 +59,49 @@ pub spec fn is_covered_by(span: Span) -> Bool {
 
 // The letters from `first` up to `end`, whose boxes are those in this span that overlap the view.
 pub fn visible_letters(span: Span, shares: Shares) -> (Int, Int) {
-  first = shares.cuts[1..].partition_point(cut => at_most(span.edge(shares, cut), 0))
-  end = shares.cuts[..shares.count()].partition_point(cut => {
-    not at_least(span.edge(shares, cut), view_height)
-  })
+  spec box = span.extent()
+  claim 0 <= result.0 and result.1 <= shares.count()
+  claim if is_visible(box) { result.0 < result.1 }
+  claim if is_visible(box) {
+    every letter in 0..shares.count() {
+      is_visible(box.child(shares, letter)) == (result.0 <= letter < result.1)
+    }
+  }
 
-  (first, end)
+  claim if is_visible(box) {
+    (result.0 == 0 or box.cut(shares, result.0) <= 0)
+      and (result.1 == shares.count() or box.cut(shares, result.1) >= view_height)
+  }
+
+  proof if is_visible(box) { cuts_are_in_order(box, shares) }
+  first = cuts_up_to(span, shares, 0) - 1
+  end = cuts_up_to(span, shares, view_height - 1)
+  (max(first, 0), min(end, shares.count()))
+}
+
+// How many of the span's cuts are at `limit` or above it. The search is written out, since a proof
+// can't follow big integers through `partition_point`'s closure.
+fn cuts_up_to(span: Span, shares: Shares, limit: Int) -> Int {
+  spec box = span.extent()
+  claim 0 <= result <= shares.count() + 1
+  claim result == 0 or box.cut(shares, result - 1) <= limit
+  claim result > shares.count() or box.cut(shares, result) > limit
+
+  var low = 0, high = shares.cuts.size
+  while low < high {
+    invariant 0 <= low <= high <= shares.count() + 1
+    invariant low == 0 or box.cut(shares, low - 1) <= limit
+    invariant high > shares.count() or box.cut(shares, high) > limit
+
+    middle = low + (high - low) / 2
+    if at_most(span.edge(shares, shares.cuts[middle]), limit) {
+      low = middle + 1
+    } else {
+      high = middle
+    }
+  }
+
+  low
 }
 
 // The part of a box that's in view, as fractions of the view from its top left.
@@ -72,6 +116,14 @@ pub fn outline(span: Span) -> Outline {
 }
 
 fn clipped(number: Integer, whole: Int) -> F64 {
+  require whole == view_height or whole == full_width
+  claim 0.0 <= result <= 1.0
+  claim (result == 0.0) == (number.value() <= 0)
+  claim (result == 1.0) == (number.value() >= whole)
+  claim (result <= 0.5) == (number.value() <= whole / 2)
+  claim (1.0 - result <= 0.5) == (number.value() >= whole / 2)
+  claim (1.0 - result == 0.0) == (number.value() >= whole)
+
   small = number.to_int() else return if number.negative { 0.0 } else { 1.0 }
   F64(small.clamp(0, whole)) / F64(whole)
 }
