@@ -84,6 +84,7 @@ pub type Writer {
   trail: Trail,
   last_time: Duration?,
 }
+  claim @trail.is_sound(@letters)
 
 // Boxes appear in the order of `letters`. A letter can be any text, such as "é", "\n" or "the".
 pub fn Writer.new(letters: [Text], options: Options = Options {}) -> Writer fails AlphabetError {

@@ -1,7 +1,8 @@
 // Lays out the boxes that are in view, and opens those that have grown large enough.
 import ./shares { Shares }
-import ./span { Span }
-import ./viewport
+import ./span { Span, cuts_are_in_order }
+import ./tiling { fill, is_partly_tiled, is_tiled, tiling_ends, tiling_goes_on, tiling_starts }
+import ./viewport { is_covered_by, is_visible }
 
 // Names a box by its parent's id and its own letter, which is cheaper than naming it by its text.
 pub type Place = root | inside(parent_id: Int, letter: Int)
@@ -18,6 +19,19 @@ pub data Placed {
   text_size: Size,  // The number of bytes in it.
 }
 
+pub spec fn Placed.top(self) -> Int { @span.top.value() }
+pub spec fn Placed.bottom(self) -> Int { @span.bottom.value() }
+
+// The root has no letter, and counts as -1.
+pub spec fn Placed.letter(self) -> Int {
+  if @place is :inside(_, letter) { letter } else { -1 }
+}
+
+// Whether every opening shares out its box among this many letters.
+pub spec fn Openings.is_sound(self, letter_count: Int) -> Bool {
+  every _, opening in @by_place { opening.shares.count() == letter_count }
+}
+
 // Each box comes before its children, and they go from top to bottom.
 pub data Scene { boxes: List<Placed>, openings: Openings }
 
@@ -31,21 +45,34 @@ pub fn lay_out<E>(
   open_height: Int,
   shares_after: fn(Str) -> Shares fails E,
 ) -> Scene fails E {
+  proved require is_covered_by(outermost.span), known.is_sound(letters.size)
+  claim if succeeds { is_tiled(result.boxes, letters.size) }
+  claim if succeeds { result.openings.is_sound(letters.size) }
+
+  proof tiling_starts(outermost, letters.size)
   var boxes = List<Placed>(), openings = Openings { next_id: known.next_id }
 
   // This doesn't recurse, since thousands of nested boxes can be in view at once.
   var pending: List<Placed> = [outermost]
   while pending.pop() is some(box) {
+    invariant is_partly_tiled(boxes, pending, letters.size)
+    invariant openings.is_sound(letters.size)
+    invariant every each in pending { is_visible(each.span.extent()) }
+
+    spec rest = pending
     if viewport.is_as_tall_as(box.span, open_height) {
       spell(edit text, box, letters)
-      opening = known.by_place.get(box.place) else openings.make(shares_after(text))
+      opening = known.by_place.get(box.place) else openings.make(shares_after(text), letters.size)
       add_children(edit pending, box, opening, letters)
       openings.by_place[box.place] = opening
     }
 
+    proof tiling_goes_on(boxes, rest, box, pending[rest.size..], letters.size)
+    prove pending == rest + pending[rest.size..]
     boxes.push(box)
   }
 
+  proof tiling_ends(boxes, letters.size)
   Scene { boxes, openings }
 }
 
@@ -56,15 +83,30 @@ pub fn spell(edit text: Text, box: Placed, letters: [Text]) {
   text.add(letters[letter])
 }
 
-fn Openings.make(edit self, take shares: Shares) -> Opening {
+fn Openings.make(edit self, take shares: Shares, letter_count: Int) -> Opening {
+  require shares.count() == letter_count
+
   @next_id += 1
   Opening { id: @next_id - 1, shares: Frozen.of(shares) }
 }
 
 // Adds them from the bottom up, so that they're taken from the top down.
 fn add_children(edit pending: List<Placed>, parent: Placed, opening: Opening, letters: [Text]) {
+  proved require is_visible(parent.span.extent()), opening.shares.count() == letters.size
+  spec start = old pending.size
+  claim pending.size >= start and pending[..start] == old pending
+  claim fill(parent, pending[start..], letters.size)
+
+  spec shares = opening.shares.value
+  proof cuts_are_in_order(parent.span.extent(), shares)
   (first, end) = viewport.visible_letters(parent.span, opening.shares.value)
   for letter in reverse first..end {
+    invariant pending.size == start + end - letter and pending[..start] == old pending
+    invariant every i in start..pending.size {
+      pending[i].letter() == end - 1 - (i - start)
+        and is_child_by(parent, opening, pending[i], letters)
+    }
+
     pending.push(Placed {
       place: :inside(opening.id, letter),
       span: parent.span.child(opening.shares.value, letter),
@@ -72,4 +114,15 @@ fn add_children(edit pending: List<Placed>, parent: Placed, opening: Opening, le
       text_size: parent.text_size + letters[letter].size,
     })
   }
+}
+
+// Whether `child` is the box of one of the letters that this opening puts in `parent`.
+pub spec fn is_child_by(parent: Placed, opening: Opening, child: Placed, letters: [Text]) -> Bool {
+  :inside(parent_id, letter) = child.place else return false
+  parent_id == opening.id
+    and 0 <= letter < letters.size
+    and opening.shares.count() == letters.size
+    and child.span.extent() == parent.span.extent().child(opening.shares.value, letter)
+    and child.depth == parent.depth + 1
+    and child.text_size == parent.text_size + letters[letter].size
 }

@@ -18,6 +18,11 @@ pub type Trail {
   openings: Openings,       // Of the boxes in view.
 }
 
+pub spec fn Trail.is_sound(self, letters: [Text]) -> Bool {
+  @openings.is_sound(letters.size)
+    and every level in @levels { level.opening.shares.count() == letters.size }
+}
+
 // All that it takes to lay out a scene.
 pub data Start { outermost: Placed, text: Text, known: Openings }
 
