@@ -6,13 +6,16 @@
 
 pub module
 
+part frame_rules, frame_lemmas
+
 import ./controls
 import ./layout/motion { Motion }
 import ./layout/scene { Placed, Scene }
 import ./layout/shares { Shares, is_weight }
 import ./layout/span { view_height }
+import ./layout/tiling { inner_boxes_are_tiled, is_tiled }
 import ./layout/trail { Start, Trail }
-import ./layout/viewport
+import ./layout/viewport { fraction, is_under_crosshair }
 
 pub type Input = controls.Input
 
@@ -114,6 +117,12 @@ pub fn Writer.step<E>(
   weights_after: fn(Str) -> List<F64> fails E,
 ) -> Frame fails StepError | E {
   claim if fails { identical(self, old self) }
+  claim if succeeds { fill_their_parents(result.boxes, @letters) }
+  claim if succeeds {
+    every box in result.boxes {
+      box.is_written == (box.top <= 0.5 < box.bottom and box.left <= 0.5)
+    }
+  }
 
   if not input.is_finite() { fail StepError.input_not_finite }
   elapsed = (now - (@last_time else now)).clamp(0s, @options.longest_step)
@@ -125,7 +134,11 @@ pub fn Writer.step<E>(
     checked_shares(weights_after(before), @letters.size)
   })
 
-  boxes = laid_out.boxes[trail.find_anchor(laid_out.boxes)..].map(box => describe(box, @letters))
+  anchor = trail.find_anchor(laid_out.boxes)
+  boxes = laid_out.boxes[anchor..].map(box => describe(box, @letters))
+  proof inner_boxes_are_tiled(laid_out.boxes, anchor, @letters.size)
+  proof frame_is_tiled(boxes, laid_out.boxes[anchor..], @letters)
+
   @trail.settle(laid_out, @letters)
   @last_time = now
   Frame { text: written_text(@trail.text, boxes), boxes }
@@ -147,6 +160,8 @@ fn checked_shares(weights: [F64], letter_count: Int) -> Shares {
 }
 
 fn describe(box: Placed, letters: [Text]) -> LetterBox {
+  claim describes(result, box, letters)
+
   letter_index: Int? = if box.place is :inside(_, letter) { letter } else { none }
   outline = viewport.outline(box.span)
 

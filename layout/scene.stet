@@ -1,7 +1,10 @@
 // Lays out the boxes that are in view, and opens those that have grown large enough.
 import ./shares { Shares }
 import ./span { Span, cuts_are_in_order }
-import ./tiling { fill, is_partly_tiled, is_tiled, tiling_ends, tiling_goes_on, tiling_starts }
+import ./tiling {
+  are_filling_first, fill, filling_goes_on, is_partly_tiled, is_tiled, tiling_ends, tiling_goes_on,
+  tiling_starts,
+}
 import ./viewport { is_covered_by, is_visible }
 
 // Names a box by its parent's id and its own letter, which is cheaper than naming it by its text.
@@ -47,6 +50,10 @@ pub fn lay_out<E>(
 ) -> Scene fails E {
   proved require is_covered_by(outermost.span), known.is_sound(letters.size)
   claim if succeeds { is_tiled(result.boxes, letters.size) }
+  claim if succeeds {
+    result.boxes.first() == old outermost and are_filling_first(result.boxes, [])
+  }
+
   claim if succeeds { result.openings.is_sound(letters.size) }
 
   proof tiling_starts(outermost, letters.size)
@@ -56,6 +63,8 @@ pub fn lay_out<E>(
   var pending: List<Placed> = [outermost]
   while pending.pop() is some(box) {
     invariant is_partly_tiled(boxes, pending, letters.size)
+    invariant are_filling_first(boxes, pending)
+    invariant if boxes.is_empty() { pending == [old outermost] } else { boxes[0] == old outermost }
     invariant openings.is_sound(letters.size)
     invariant every each in pending { is_visible(each.span.extent()) }
 
@@ -68,6 +77,7 @@ pub fn lay_out<E>(
     }
 
     proof tiling_goes_on(boxes, rest, box, pending[rest.size..], letters.size)
+    proof filling_goes_on(boxes, rest, box, pending[rest.size..], letters.size)
     prove pending == rest + pending[rest.size..]
     boxes.push(box)
   }

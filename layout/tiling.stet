@@ -1,7 +1,7 @@
 // What it means for a list of boxes to fill their parents, and why laying out keeps it so.
 import ./scene { Placed }
 import ./span { view_height }
-import ./viewport { is_visible }
+import ./viewport { fills_view, is_visible }
 
 // Boxes in drawing order fill their parents if a first child begins where its parent does, and each
 // box ends where the next one that's outside it begins. A last child and its parent have the same
@@ -57,10 +57,13 @@ pub spec fn is_followed_by(box: Placed, next: Placed, letter_count: Int) -> Bool
 // Whether `children`, from the bottom up, fill the part of their parent that's in view.
 pub spec fn fill(parent: Placed, children: [Placed], letter_count: Int) -> Bool {
   children.size > 0
-    and (every child in children { child.depth == parent.depth + 1 })
+    and (every child in children {
+      child.depth == parent.depth + 1
+        and parent.top() <= child.top()
+        and child.bottom() <= parent.bottom()
+    })
     and is_stack(children, letter_count)
     and is_first_inside(parent, children[children.size - 1])
-    and children[0].bottom() <= parent.bottom()
     and (children[0].bottom() >= view_height
       or children[0].bottom() == parent.bottom() and children[0].letter() == letter_count - 1)
 }
@@ -192,4 +195,56 @@ proof fn outer_is_continued(
 pub proof fn tiling_ends(boxes: [Placed], letter_count: Int) {
   require is_partly_tiled(boxes, [], letter_count)
   claim is_tiled(boxes, letter_count)
+}
+
+// The boxes that fill the view come first, and each holds all of those that come after it.
+pub spec fn are_filling_first(done: [Placed], pending: [Placed]) -> Bool {
+  opaque
+  (every box in pending {
+    if fills_view(box.span.extent()) {
+      pending.size == 1 and every outer in done { fills_view(outer.span.extent()) }
+    }
+  })
+    and every i, box in done {
+      if fills_view(box.span.extent()) {
+        (every outer in 0..i { fills_view(done[outer].span.extent()) })
+          and holds_up_to(done, i, done.size)
+          and every inner in pending { inner.depth > box.depth }
+      }
+    }
+}
+
+pub proof fn filling_goes_on(
+  done: [Placed],
+  rest: [Placed],
+  box: Placed,
+  children: [Placed],
+  letter_count: Int,
+) {
+  require are_filling_first(done, rest + [box])
+  require children.is_empty() or fill(box, children, letter_count)
+  claim are_filling_first(done + [box], rest + children)
+
+  prove every i in 0..rest.size { rest[i] == (rest + [box])[i] }
+  prove (rest + [box])[rest.size] == box
+  prove every i, child in children {
+    if fills_view(child.span.extent()) { children.size == 1 and fills_view(box.span.extent()) }
+  } by {
+    prove if i > 0 { is_followed_by(children[i], children[i - 1], letter_count) }
+    prove if i + 1 < children.size { is_followed_by(children[i + 1], children[i], letter_count) }
+  }
+}
+
+pub proof fn inner_boxes_are_tiled(boxes: [Placed], outer: Int, letter_count: Int) {
+  require is_tiled(boxes, letter_count),
+    0 <= outer < boxes.size,
+    holds_up_to(boxes, outer, boxes.size)
+  claim is_tiled(boxes[outer..], letter_count)
+
+  spec inner = boxes[outer..]
+  prove every i in 0..inner.size {
+    every j in i + 1..=inner.size {
+      holds_up_to(inner, i, j) == holds_up_to(boxes, outer + i, outer + j)
+    }
+  }
 }

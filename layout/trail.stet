@@ -5,7 +5,7 @@
 // coordinates stay small however long the text grows.
 import ./scene { Opening, Openings, Place, Placed, Scene, spell }
 import ./span { Span, offset, view_height }
-import ./viewport { is_covered_by, is_filled_by }
+import ./viewport { fills_view, is_covered_by, is_filled_by }
 
 // A box around the anchor, and the letter by which the writer went further in.
 data Level { place: Place, text_size: Size, opening: Opening, letter: Int }
@@ -77,6 +77,9 @@ pub fn Trail.settle(edit self, take laid_out: Scene, letters: [Text]) {
 
 // The boxes that fill the view come first in a scene, each inside the one before.
 pub fn find_anchor(boxes: [Placed]) -> Int {
+  claim result == 0 or 0 < result < boxes.size and fills_view(boxes[result].span.extent())
+  claim every i in result + 1..boxes.size { not fills_view(boxes[i].span.extent()) }
+
   boxes.find_last_where(box => is_filled_by(box.span)) else 0
 }
 

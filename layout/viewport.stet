@@ -47,9 +47,13 @@ pub spec fn is_visible(box: Extent) -> Bool {
 
 // Whether the box fills the whole view, and so hides everything around it.
 pub fn is_filled_by(span: Span) -> Bool {
-  claim result == (is_covered_by(span) and span.length() >= full_width)
+  claim result == fills_view(span.extent())
 
   at_most(span.top, 0) and at_least(span.bottom, view_height) and is_as_tall_as(span, full_width)
+}
+
+pub spec fn fills_view(box: Extent) -> Bool {
+  box.top <= 0 and box.bottom >= view_height and box.bottom - box.top >= full_width
 }
 
 // Whether the span runs from the view's top to its bottom, or further.
@@ -108,6 +112,10 @@ fn cuts_up_to(span: Span, shares: Shares, limit: Int) -> Int {
 pub data Outline { top: F64, bottom: F64, left: F64 }
 
 pub fn outline(span: Span) -> Outline {
+  claim result.top == fraction(span.top.value(), view_height)
+  claim result.bottom == fraction(span.bottom.value(), view_height)
+  claim (result.left <= 0.5) == (span.length() >= view_height)
+
   Outline {
     top: clipped(span.top, view_height),
     bottom: clipped(span.bottom, view_height),
@@ -116,14 +124,26 @@ pub fn outline(span: Span) -> Outline {
 }
 
 fn clipped(number: Integer, whole: Int) -> F64 {
-  require whole == view_height or whole == full_width
-  claim 0.0 <= result <= 1.0
-  claim (result == 0.0) == (number.value() <= 0)
-  claim (result == 1.0) == (number.value() >= whole)
-  claim (result <= 0.5) == (number.value() <= whole / 2)
-  claim (1.0 - result <= 0.5) == (number.value() >= whole / 2)
-  claim (1.0 - result == 0.0) == (number.value() >= whole)
+  proved require whole == view_height or whole == full_width
+  claim result == fraction(number.value(), whole)
 
   small = number.to_int() else return if number.negative { 0.0 } else { 1.0 }
   F64(small.clamp(0, whole)) / F64(whole)
+}
+
+// No rounding moves an edge on to or off the view's sides, or across its middle.
+pub spec fn fraction(number: Int, whole: Int) -> F64 {
+  opaque
+
+  require whole == view_height or whole == full_width
+  claim 0.0 <= result <= 1.0
+  claim (result == 0.0) == (number <= 0) and (result == 1.0) == (number >= whole)
+  claim (result <= 0.5) == (number <= whole / 2) and (1.0 - result <= 0.5) == (number >= whole / 2)
+
+  F64(max(0, min(number, whole))) / F64(whole)
+}
+
+pub proof fn fractions_keep_their_order(upper: Int, lower: Int) {
+  require upper <= lower
+  claim fraction(upper, view_height) <= fraction(lower, view_height)
 }

@@ -1,0 +1,56 @@
+// The words in which `Writer.step` states its claims about a frame.
+part of steering
+
+// Rule 1: the boxes inside a box fill it exactly, in the alphabet's order.
+//
+// A first child begins where its parent does, and each box ends where the next one that's outside
+// it begins. A last child and its parent have the same next box, so they end together.
+spec fn fill_their_parents(boxes: [LetterBox], letters: [Text]) -> Bool {
+  boxes.size > 0
+    and boxes[0].top == 0.0
+    and holds_up_to(boxes, 0, boxes.size)
+    and (every box in boxes { box.top <= box.bottom and is_labeled(box, letters) })
+    and (every i in 1..boxes.size {
+      if boxes[i].depth > boxes[i - 1].depth { is_first_inside(boxes[i - 1], boxes[i]) }
+    })
+    and (every i in 0..boxes.size {
+      every j in i + 1..boxes.size {
+        if holds_up_to(boxes, i, j) and boxes[j].depth <= boxes[i].depth {
+          is_followed_by(boxes[i], boxes[j], letters.size)
+        }
+      }
+    })
+    and every i, box in boxes {
+      if holds_up_to(boxes, i, boxes.size) { box.bottom == 1.0 }
+    }
+}
+
+// Whether the boxes after `outer` and before `end` are all inside it.
+spec fn holds_up_to(boxes: [LetterBox], outer: Int, end: Int) -> Bool {
+  require 0 <= outer < end <= boxes.size
+
+  every i in outer + 1..end { boxes[i].depth > boxes[outer].depth }
+}
+
+spec fn is_labeled(box: LetterBox, letters: [Text]) -> Bool {
+  index = box.letter_index else return box.letter.size == 0
+  0 <= index < letters.size and box.letter == letters[index]
+}
+
+// Only the top of the view can hide a box's first letters.
+spec fn is_first_inside(parent: LetterBox, child: LetterBox) -> Bool {
+  child.depth == parent.depth + 1
+    and child.top == parent.top
+    and (child.letter_index == 0 or child.top == 0.0)
+}
+
+// What follows a box is the next letter's, or if there's no next letter, one that's further out.
+spec fn is_followed_by(box: LetterBox, next: LetterBox, letter_count: Int) -> Bool {
+  spec letter = box.letter_index else -1
+  box.bottom == next.top
+    and if next.depth == box.depth {
+      (next.letter_index else -1) == letter + 1
+    } else {
+      letter == letter_count - 1
+    }
+}
