@@ -1,11 +1,12 @@
 // Lays out the boxes that are in view, and opens those that have grown large enough.
 import ./shares { Shares }
-import ./span { Span, cuts_are_in_order }
+import ./span { Span, cuts_are_in_order, view_height }
 import ./tiling {
-  are_filling_first, fill, filling_goes_on, is_partly_tiled, is_tiled, tiling_ends, tiling_goes_on,
+  are_filling_first, filling_goes_on, is_partly_tiled, is_tiled, tiling_ends, tiling_goes_on,
   tiling_starts,
 }
-import ./viewport { is_covered_by, is_visible }
+import ./viewport { is_covered_by, is_under_crosshair, is_visible }
+import ./written { are_opened_by, is_partway_in, is_way_in, way_goes_on, written_of }
 
 // Names a box by its parent's id and its own letter, which is cheaper than naming it by its text.
 pub type Place = root | inside(parent_id: Int, letter: Int)
@@ -25,6 +26,8 @@ pub data Placed {
 pub spec fn Placed.top(self) -> Int { @span.top.value() }
 pub spec fn Placed.bottom(self) -> Int { @span.bottom.value() }
 
+pub spec fn Placed.is_written(self) -> Bool { is_under_crosshair(@span.extent()) }
+
 // The root has no letter, and counts as -1.
 pub spec fn Placed.letter(self) -> Int {
   if @place is :inside(_, letter) { letter } else { -1 }
@@ -33,6 +36,12 @@ pub spec fn Placed.letter(self) -> Int {
 // Whether every opening shares out its box among this many letters.
 pub spec fn Openings.is_sound(self, letter_count: Int) -> Bool {
   every _, opening in @by_place { opening.shares.count() == letter_count }
+}
+
+pub spec fn Openings.agrees_with(self, known: Openings) -> Bool {
+  every place, opening in @by_place {
+    if known.by_place.get(place) is some(kept) { opening == kept }
+  }
 }
 
 // Each box comes before its children, and they go from top to bottom.
@@ -49,12 +58,26 @@ pub fn lay_out<E>(
   shares_after: fn(Str) -> Shares fails E,
 ) -> Scene fails E {
   proved require is_covered_by(outermost.span), known.is_sound(letters.size)
+  proved require open_height <= view_height
   claim if succeeds { is_tiled(result.boxes, letters.size) }
   claim if succeeds {
     result.boxes.first() == old outermost and are_filling_first(result.boxes, [])
   }
 
   claim if succeeds { result.openings.is_sound(letters.size) }
+  claim if succeeds {
+    is_way_in(written_of(result.boxes), result.openings.by_place, letters)
+  }
+
+  // A box has children just when it's tall enough, and keeps the shares that it had.
+  claim if succeeds {
+    every i, box in result.boxes {
+      (box.span.length() >= open_height)
+        == (i + 1 < result.boxes.size and result.boxes[i + 1].depth > box.depth)
+    }
+  }
+
+  claim if succeeds { result.openings.agrees_with(known) }
 
   proof tiling_starts(outermost, letters.size)
   var boxes = List<Placed>(), openings = Openings { next_id: known.next_id }
@@ -65,20 +88,31 @@ pub fn lay_out<E>(
     invariant is_partly_tiled(boxes, pending, letters.size)
     invariant are_filling_first(boxes, pending)
     invariant if boxes.is_empty() { pending == [old outermost] } else { boxes[0] == old outermost }
-    invariant openings.is_sound(letters.size)
+    invariant openings.is_sound(letters.size) and openings.agrees_with(known)
+    invariant is_partway_in(written_of(boxes), pending, openings.by_place, letters)
+    invariant every i, each in boxes {
+      (each.span.length() >= open_height)
+        == if i + 1 < boxes.size {
+          boxes[i + 1].depth > each.depth
+        } else {
+          pending.last() is some(next) and next.depth > each.depth
+        }
+    }
+
     invariant every each in pending { is_visible(each.span.extent()) }
 
-    spec rest = pending
+    spec (rest, was_open) = (pending, openings.by_place)
     if viewport.is_as_tall_as(box.span, open_height) {
       spell(edit text, box, letters)
       opening = known.by_place.get(box.place) else openings.make(shares_after(text), letters.size)
-      add_children(edit pending, box, opening, letters)
-      openings.by_place[box.place] = opening
+      add_children(edit pending, box, openings.by_place.get_or_insert(box.place, opening), letters)
     }
 
-    proof tiling_goes_on(boxes, rest, box, pending[rest.size..], letters.size)
-    proof filling_goes_on(boxes, rest, box, pending[rest.size..], letters.size)
-    prove pending == rest + pending[rest.size..]
+    spec children = pending[rest.size..]
+    prove pending == rest + children
+    proof tiling_goes_on(boxes, rest, box, children, letters.size)
+    proof filling_goes_on(boxes, rest, box, children, letters.size)
+    proof way_goes_on(boxes, rest, box, children, was_open, openings.by_place, letters)
     boxes.push(box)
   }
 
@@ -105,7 +139,7 @@ fn add_children(edit pending: List<Placed>, parent: Placed, opening: Opening, le
   proved require is_visible(parent.span.extent()), opening.shares.count() == letters.size
   spec start = old pending.size
   claim pending.size >= start and pending[..start] == old pending
-  claim fill(parent, pending[start..], letters.size)
+  claim are_opened_by(parent, opening, pending[start..], letters)
 
   spec shares = opening.shares.value
   proof cuts_are_in_order(parent.span.extent(), shares)
@@ -123,6 +157,12 @@ fn add_children(edit pending: List<Placed>, parent: Placed, opening: Opening, le
       depth: parent.depth + 1,
       text_size: parent.text_size + letters[letter].size,
     })
+  }
+
+  prove every letter in 0..letters.size {
+    if is_under_crosshair(parent.span.extent().child(shares, letter)) {
+      first <= letter < end and pending[start..][end - 1 - letter].is_written()
+    }
   }
 }
 

@@ -121,6 +121,7 @@ pub proof fn tiling_goes_on(
   require is_partly_tiled(done, rest + [box], letter_count)
   require children.is_empty() or fill(box, children, letter_count)
   claim is_partly_tiled(done + [box], rest + children, letter_count)
+  claim if rest.last() is some(next) { next.depth <= box.depth }
 
   spec (before, after, pending) = (rest + [box], done + [box], rest + children)
   prove every i in 0..done.size {

@@ -1,0 +1,148 @@
+// What it means for a scene's written boxes to be the way in to the crosshair, and why laying out
+// keeps it so.
+import ./scene { Opening, Place, Placed, is_child_by }
+import ./shares { Shares }
+import ./span { Extent }
+import ./tiling { fill, is_stack }
+import ./viewport { is_under_crosshair }
+
+pub spec fn written_of(boxes: [Placed]) -> [Placed] { boxes.filter(box => box.is_written()) }
+
+// Each box is open and is a child of the one before, and no child of the last is written.
+pub spec fn is_way_in(way: [Placed], open: Map<Place, Opening>, letters: [Text]) -> Bool {
+  way.size > 0 and is_chain(way, open, letters) and is_innermost(way[way.size - 1], open)
+}
+
+pub spec fn is_chain(way: [Placed], open: Map<Place, Opening>, letters: [Text]) -> Bool {
+  (every box in way { open.has(box.place) and box.is_written() })
+    and every i in 1..way.size { is_child(way[i - 1], way[i], open, letters) }
+}
+
+pub spec fn is_child(
+  parent: Placed,
+  child: Placed,
+  open: Map<Place, Opening>,
+  letters: [Text],
+) -> Bool {
+  open.get(parent.place) is some(opening) and is_child_by(parent, opening, child, letters)
+}
+
+pub spec fn is_innermost(box: Placed, open: Map<Place, Opening>) -> Bool {
+  open.get(box.place) is some(opening)
+    and has_no_written_child(box.span.extent(), opening.shares.value)
+}
+
+pub spec fn has_no_written_child(box: Extent, shares: Shares) -> Bool {
+  every letter in 0..shares.count() { not is_under_crosshair(box.child(shares, letter)) }
+}
+
+// The way so far goes on into the one pending box that's written, if there is one.
+pub spec fn is_partway_in(
+  way: [Placed],
+  pending: [Placed],
+  open: Map<Place, Opening>,
+  letters: [Text],
+) -> Bool {
+  opaque
+  last = way.last() else return pending.size == 1 and pending[0].is_written()
+  is_chain(way, open, letters)
+    and has_at_most_one_written(pending)
+    and (every box in pending {
+      if box.is_written() { is_child(last, box, open, letters) }
+    })
+    and (is_innermost(last, open) or any box in pending { box.is_written() })
+}
+
+spec fn has_at_most_one_written(boxes: [Placed]) -> Bool {
+  every i in 0..boxes.size {
+    every j in i + 1..boxes.size { not boxes[i].is_written() or not boxes[j].is_written() }
+  }
+}
+
+// Whether `children` are those that this opening gives the box, with no written one left out.
+pub spec fn are_opened_by(
+  box: Placed,
+  opening: Opening,
+  children: [Placed],
+  letters: [Text],
+) -> Bool {
+  fill(box, children, letters.size)
+    and (every child in children { is_child_by(box, opening, child, letters) })
+    and (has_no_written_child(box.span.extent(), opening.shares.value)
+      or any child in children { child.is_written() })
+}
+
+pub spec fn keeps_all(later: Map<Place, Opening>, earlier: Map<Place, Opening>) -> Bool {
+  every place: Place {
+    if earlier.has(place) { identical(later.get(place), earlier.get(place)) }
+  }
+}
+
+pub proof fn way_goes_on(
+  done: [Placed],
+  rest: [Placed],
+  box: Placed,
+  children: [Placed],
+  was_open: Map<Place, Opening>,
+  open: Map<Place, Opening>,
+  letters: [Text],
+) {
+  require is_partway_in(written_of(done), rest + [box], was_open, letters),
+    keeps_all(open, was_open)
+  require children.is_empty() and not box.is_written()
+    or open.get(box.place) is some(opening) and are_opened_by(box, opening, children, letters)
+  claim is_partway_in(written_of(done + [box]), rest + children, open, letters)
+
+  spec way = written_of(done)
+  opening_more_keeps_the_way(way, rest + [box], was_open, open, letters)
+  prove every i in 0..rest.size {
+    rest[i] == (rest + [box])[i] and rest[i] == (rest + children)[i]
+  }
+
+  prove every i in 0..children.size { children[i] == (rest + children)[rest.size + i] }
+  prove (rest + [box])[rest.size] == box
+  if box.is_written() {
+    prove written_of(done + [box]) == way + [box]
+    prove every other in rest { not other.is_written() }
+    stack_has_at_most_one_written(children, letters.size)
+    prove is_chain(way + [box], open, letters)
+    prove has_at_most_one_written(rest + children)
+  } else {
+    prove written_of(done + [box]) == way
+    prove every child in children { not child.is_written() }
+    prove has_at_most_one_written(rest + children)
+  }
+}
+
+proof fn opening_more_keeps_the_way(
+  way: [Placed],
+  pending: [Placed],
+  was_open: Map<Place, Opening>,
+  open: Map<Place, Opening>,
+  letters: [Text],
+) {
+  require is_partway_in(way, pending, was_open, letters), keeps_all(open, was_open)
+  claim is_partway_in(way, pending, open, letters)
+
+  prove every box in way { was_open.has(box.place) }
+  prove every box in way { open.get(box.place) == was_open.get(box.place) }
+}
+
+proof fn stack_has_at_most_one_written(stack: [Placed], letter_count: Int) {
+  require is_stack(stack, letter_count)
+  claim has_at_most_one_written(stack)
+
+  prove every i in 0..stack.size {
+    every j in i + 1..stack.size { stack[j].bottom() <= stack[i].top() }
+  } by {
+    stack_rises(stack, i, j, letter_count)
+  }
+}
+
+proof fn stack_rises(stack: [Placed], lower: Int, upper: Int, letter_count: Int) {
+  require is_stack(stack, letter_count), 0 <= lower < upper < stack.size
+  claim stack[upper].bottom() <= stack[lower].top()
+  decreases upper
+
+  if upper > lower + 1 { stack_rises(stack, lower, upper - 1, letter_count) }
+}
