@@ -83,11 +83,9 @@ StepError is Shown {
 
 pub type Writer {
   pub options: Options,  // These can be changed between steps.
-  letters: List<Text>,
   trail: Trail,
   last_time: Duration?,
 }
-  claim @trail.is_sound(@letters)
 
 // Boxes appear in the order of `letters`. A letter can be any text, such as "é", "\n" or "the".
 pub fn Writer.new(letters: [Text], options: Options = Options {}) -> Writer fails AlphabetError {
@@ -101,7 +99,7 @@ pub fn Writer.new(letters: [Text], options: Options = Options {}) -> Writer fail
     seen.add(letter)
   }
 
-  Writer { options, letters, trail: Trail(), last_time: none }
+  Writer { options, trail: Trail(letters), last_time: none }
 }
 
 // Steers by `input` for the time since the last step, and returns what's then in view. `now` can
@@ -117,7 +115,7 @@ pub fn Writer.step<E>(
   weights_after: fn(Str) -> List<F64> fails E,
 ) -> Frame fails StepError | E {
   claim if fails { identical(self, old self) }
-  claim if succeeds { fill_their_parents(result.boxes, @letters) }
+  claim if succeeds { fill_their_parents(result.boxes, @trail.letters) }
   claim if succeeds {
     every box in result.boxes {
       box.is_written == (box.top <= 0.5 < box.bottom and box.left <= 0.5)
@@ -130,16 +128,16 @@ pub fn Writer.step<E>(
 
   Start { outermost, text, known } = @trail.start_at(movement.apply(@trail.anchor.span))
   open_height = (@options.open_height * F64(view_height)).to_int() else panic("it's at most 1")
-  laid_out = scene.lay_out(outermost, text, known, @letters, open_height, before => {
-    checked_shares(weights_after(before), @letters.size)
+  laid_out = scene.lay_out(outermost, text, known, @trail.letters, open_height, before => {
+    checked_shares(weights_after(before), @trail.letters.size)
   })
 
   anchor = trail.find_anchor(laid_out.boxes)
-  boxes = laid_out.boxes[anchor..].map(box => describe(box, @letters))
-  proof inner_boxes_are_tiled(laid_out.boxes, anchor, @letters.size)
-  proof frame_is_tiled(boxes, laid_out.boxes[anchor..], @letters)
+  boxes = laid_out.boxes[anchor..].map(box => describe(box, @trail.letters))
+  proof inner_boxes_are_tiled(laid_out.boxes, anchor, @trail.letters.size)
+  proof frame_is_tiled(boxes, laid_out.boxes[anchor..], @trail.letters)
 
-  @trail.settle(laid_out, @letters)
+  @trail.settle(laid_out)
   @last_time = now
   Frame { text: written_text(@trail.text, boxes), boxes }
 }

@@ -33,9 +33,18 @@ pub spec fn Placed.letter(self) -> Int {
   if @place is :inside(_, letter) { letter } else { -1 }
 }
 
-// Whether every opening shares out its box among this many letters.
+pub spec fn Place.parent_id(self) -> Int {
+  if self is :inside(id, _) { id } else { -1 }
+}
+
+// An opening has a share for each letter, and was made after its parent's.
+pub spec fn Opening.suits(self, place: Place, letter_count: Int, next_id: Int) -> Bool {
+  @shares.count() == letter_count and place.parent_id() < @id < next_id
+}
+
 pub spec fn Openings.is_sound(self, letter_count: Int) -> Bool {
-  every _, opening in @by_place { opening.shares.count() == letter_count }
+  @next_id >= 0
+    and every place, opening in @by_place { opening.suits(place, letter_count, @next_id) }
 }
 
 pub spec fn Openings.agrees_with(self, known: Openings) -> Bool {
@@ -58,13 +67,16 @@ pub fn lay_out<E>(
   shares_after: fn(Str) -> Shares fails E,
 ) -> Scene fails E {
   proved require is_covered_by(outermost.span), known.is_sound(letters.size)
-  proved require open_height <= view_height
+  proved require open_height <= view_height, outermost.place.parent_id() < known.next_id
   claim if succeeds { is_tiled(result.boxes, letters.size) }
   claim if succeeds {
     result.boxes.first() == old outermost and are_filling_first(result.boxes, [])
   }
 
-  claim if succeeds { result.openings.is_sound(letters.size) }
+  claim if succeeds {
+    result.openings.is_sound(letters.size) and result.openings.next_id >= known.next_id
+  }
+
   claim if succeeds {
     is_way_in(written_of(result.boxes), result.openings.by_place, letters)
   }
@@ -99,7 +111,11 @@ pub fn lay_out<E>(
         }
     }
 
-    invariant every each in pending { is_visible(each.span.extent()) }
+    invariant every each in pending {
+      is_visible(each.span.extent()) and each.place.parent_id() < openings.next_id
+    }
+
+    invariant openings.next_id >= known.next_id
 
     spec (rest, was_open) = (pending, openings.by_place)
     if viewport.is_as_tall_as(box.span, open_height) {

@@ -3,32 +3,46 @@
 // Only one box has coordinates: the anchor, which is the innermost box that fills the view, or else
 // the root. Going in hands that job to a child, and backing out hands it to a parent, so the
 // coordinates stay small however long the text grows.
+import ./path {
+  are_kept_in, is_linked, is_on, levels_along, one_more_letter, path_goes_on, places_differ,
+  spelled, text_begins_with_its_start, way_passes_the_anchor,
+}
 import ./scene { Opening, Openings, Place, Placed, Scene, spell }
 import ./span { Span, offset, view_height }
+import ./tiling { are_filling_first }
 import ./viewport { fills_view, is_covered_by, is_filled_by }
+import ./written { is_way_in, written_of }
 
 // A box around the anchor, and the letter by which the writer went further in.
-data Level { place: Place, text_size: Size, opening: Opening, letter: Int }
+pub data Level { place: Place, text_size: Size, opening: Opening, letter: Int }
   where 0 <= letter < opening.shares.count()
 
 pub type Trail {
+  pub readonly letters: List<Text>,
   levels: List<Level>,  // From the root inward.
   pub readonly anchor: Placed,
-  pub readonly text: Text,  // The anchor's.
-  openings: Openings,       // Of the boxes in view.
-}
+  pub readonly text: Text,          // The anchor's.
+  pub readonly openings: Openings,  // Of the boxes in view.
 
-pub spec fn Trail.is_sound(self, letters: [Text]) -> Bool {
-  @openings.is_sound(letters.size)
-    and every level in @levels { level.opening.shares.count() == letters.size }
+  // The levels, and then those of the written boxes inside the anchor.
+  pub readonly path: ProofOnly<List<Level>>,
 }
+  claim is_on(@anchor, @path, @letters) and @levels == @path[..@anchor.depth]
+  claim @text == spelled(@levels, @letters)
+  claim is_linked(@path, @letters, @openings.next_id) and @openings.is_sound(@letters.size)
+  claim @anchor.depth <= @path.size and are_kept_in(@path[@anchor.depth..], @openings.by_place)
+
+  // However long the text is, the coordinates that are moved have at least 48 bits.
+  claim is_covered_by(@anchor.span)
 
 // All that it takes to lay out a scene.
 pub data Start { outermost: Placed, text: Text, known: Openings }
 
-pub fn Trail.new() -> Trail {
+pub fn Trail.new(letters: [Text]) -> Trail {
+  claim result.letters == letters and result.path.is_empty()
+
   root = Placed { place: :root, span: Span.of_view(), depth: 0, text_size: 0 }
-  Trail { levels: [], anchor: root, text: "", openings: Openings {} }
+  Trail { letters, levels: [], anchor: root, text: "", openings: Openings {}, path: proof_only([]) }
 }
 
 // Where to start laying out if the anchor moves to `span`. This changes nothing, since the layout
@@ -36,6 +50,11 @@ pub fn Trail.new() -> Trail {
 pub fn Trail.start_at(self, take span: Span) -> Start {
   // The view never shows anything but boxes.
   claim is_covered_by(result.outermost.span)
+  claim result.outermost.depth <= @anchor.depth and is_on(result.outermost, @path, @letters)
+  claim result.known.is_sound(@letters.size) and result.known.next_id == @openings.next_id
+
+  // Every written box from there inward keeps its shares, however long the text is.
+  claim are_kept_in(@path[result.outermost.depth..], result.known.by_place)
 
   (depth, outer) = back_out(@levels, span)
   var outermost = Placed {
@@ -50,29 +69,78 @@ pub fn Trail.start_at(self, take span: Span) -> Start {
   }
 
   var known = @openings
-  for level in @levels[depth..] { known.by_place[level.place] = level.opening }
+  for index in depth..@levels.size {
+    invariant known.is_sound(@letters.size) and known.next_id == @openings.next_id
+    invariant every i in depth..@path.size {
+      if i < index or i >= @levels.size { known.by_place.get(@path[i].place) == @path[i].opening }
+    }
+
+    prove every i in 0..@path.size { i == index or @path[i].place != @path[index].place } by {
+      if i != index {
+        places_differ(@path, @letters, @openings.next_id, min(i, index), max(i, index))
+      }
+    }
+
+    known.by_place[@levels[index].place] = @levels[index].opening
+  }
 
   text: Text = @text[..outermost.text_size]
   Start { outermost, text, known }
 }
 
 // Makes a scene that was laid out from `start_at` the current one.
-pub fn Trail.settle(edit self, take laid_out: Scene, letters: [Text]) {
+pub fn Trail.settle(edit self, take laid_out: Scene) {
+  proved require @is_continued_by(laid_out)
+  claim @letters == old @letters and @path == (old self).path_after(old laid_out)
+  claim @anchor == (old laid_out).boxes[find_anchor((old laid_out).boxes)]
+
+  spec (depth, way, path) =
+    (laid_out.boxes[0].depth, written_of(laid_out.boxes), @path_after(laid_out))
   Scene { boxes, openings } = take laid_out
+  anchor = find_anchor(boxes)
+  proof way_passes_the_anchor(boxes, anchor)
+  proof path_goes_on(@path, @openings.next_id, way, openings, @letters)
+  proof text_begins_with_its_start(@levels, depth, @letters)
+  prove @levels[..depth] == path[..depth] and @path[..depth] == path[..depth]
+
   @levels.truncate(boxes[0].depth)
   @text.truncate(boxes[0].text_size)
-
-  anchor = find_anchor(boxes)
   for index in 0..anchor {
+    invariant @levels == path[..depth + index] and @text == spelled(path[..depth + index], @letters)
+
     (parent, child) = (boxes[index], boxes[index + 1])
+    prove parent == way[index] and child == way[index + 1]
     opening = openings.by_place.get(parent.place) else panic("a box that has a child is open")
     :inside(_, letter) = child.place else panic("only the first box can be the root")
     @levels.push(Level { place: parent.place, text_size: parent.text_size, opening, letter })
-    spell(edit @text, child, letters)
+    prove @levels[depth + index] == path[depth + index]
+    proof one_more_letter(path, depth + index, @letters)
+    spell(edit @text, child, @letters)
   }
 
+  prove boxes[anchor] == way[anchor]
   @anchor = boxes[anchor]
   @openings = openings
+  @path = proof_only(path)
+}
+
+pub spec fn Trail.is_continued_by(self, scene: Scene) -> Bool {
+  outermost = scene.boxes.first() else return false
+  is_on(outermost, @path, @letters)
+    and outermost.depth <= @anchor.depth
+    and is_covered_by(outermost.span)
+    and are_filling_first(scene.boxes, [])
+    and is_way_in(written_of(scene.boxes), scene.openings.by_place, @letters)
+    and scene.openings.is_sound(@letters.size)
+    and scene.openings.next_id >= @openings.next_id
+}
+
+// The path as far as the scene's first box, and then through its written boxes.
+pub spec fn Trail.path_after(self, scene: Scene) -> [Level] {
+  require @is_continued_by(scene)
+
+  @path[..scene.boxes[0].depth]
+    + levels_along(written_of(scene.boxes), scene.openings.by_place, @letters)
 }
 
 // The boxes that fill the view come first in a scene, each inside the one before.

@@ -9,11 +9,11 @@ fn Trail.move_to(edit self, top: F64, bottom: F64) {
   Start { outermost, text, known } = @start_at(span_at(top, bottom))
   laid_out =
     lay_out(outermost, text, known, letters, view_height, _ => Shares([1.0, 1.0, 1.0, 1.0]))
-  @settle(laid_out, letters)
+  @settle(laid_out)
 }
 
 test "a child becomes the anchor once it fills the view" {
-  var trail = Trail()
+  var trail = Trail(letters)
   trail.move_to(-2.0, 5.0)
   expect trail.text == "" and trail.levels.is_empty()
   trail.move_to(-2.5, 5.5)
@@ -21,7 +21,7 @@ test "a child becomes the anchor once it fills the view" {
 }
 
 test "one move can go in or out by several levels" {
-  var trail = Trail()
+  var trail = Trail(letters)
   trail.move_to(-104.0, 24.0)
   expect trail.text == "éba" and trail.anchor.span == span_at(0.0, 2.0)
   trail.move_to(0.0, 0.125)
@@ -29,7 +29,7 @@ test "one move can go in or out by several levels" {
 }
 
 test "sliding off the anchor backs out to the box that holds both neighbors" {
-  var trail = Trail()
+  var trail = Trail(letters)
   trail.move_to(-32.0, 96.0)
   expect trail.text == "baa"
   trail.move_to(0.25, 2.25)

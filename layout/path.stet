@@ -1,0 +1,153 @@
+// The path from the root to the innermost written box, and the text that it spells.
+import ./scene { Opening, Openings, Place, Placed }
+import ./tiling { are_filling_first }
+import ./trail { Level }
+import ./viewport { fills_view }
+import ./written { is_chain, written_of }
+
+pub spec fn spelled(path: [Level], letters: [Text]) -> [u8] {
+  last = path.last() else return []
+  spelled(path[..path.size - 1], letters)
+    + if last.letter < letters.size { letters[last.letter].bytes } else { [] }
+}
+
+// The place of the box that the first `depth` levels lead to.
+pub spec fn place_at(path: [Level], depth: Int) -> Place {
+  require 0 <= depth <= path.size
+
+  if depth == 0 { :root } else { :inside(path[depth - 1].opening.id, path[depth - 1].letter) }
+}
+
+// Whether each level is in the box that those before it lead to.
+pub spec fn is_linked(path: [Level], letters: [Text], next_id: Int) -> Bool {
+  every depth, level in path {
+    level.place == place_at(path, depth)
+      and level.text_size == spelled(path[..depth], letters).size
+      and level.opening.suits(level.place, letters.size, next_id)
+  }
+}
+
+// Whether this is the box that the path leads to at its depth.
+pub spec fn is_on(box: Placed, path: [Level], letters: [Text]) -> Bool {
+  box.depth <= path.size
+    and box.place == place_at(path, box.depth)
+    and box.text_size == spelled(path[..box.depth], letters).size
+}
+
+pub spec fn are_kept_in(levels: [Level], open: Map<Place, Opening>) -> Bool {
+  every level in levels { open.get(level.place) == level.opening }
+}
+
+// The levels that lead from the first of these boxes to the last.
+pub spec fn levels_along(way: [Placed], open: Map<Place, Opening>, letters: [Text]) -> [Level] {
+  opaque
+
+  require way.size > 0, is_chain(way, open, letters)
+  claim result.size == way.size - 1
+  claim every i, level in result {
+    level.place == way[i].place
+      and level.text_size == way[i].text_size
+      and open.get(level.place) == level.opening
+      and level.letter == way[i + 1].letter()
+  }
+
+  if way.size == 1 { return [] }
+  (parent, child) = (way[way.size - 2], way[way.size - 1])
+  levels_along(way[..way.size - 1], open, letters) + [
+    Level {
+      place: parent.place,
+      text_size: parent.text_size,
+      opening: open[parent.place],
+      letter: child.letter(),
+    },
+  ]
+}
+
+// The boxes up to the anchor are the first that are written.
+pub proof fn way_passes_the_anchor(boxes: [Placed], anchor: Int) {
+  require 0 <= anchor < boxes.size, are_filling_first(boxes, []), boxes[0].is_written()
+  require anchor == 0 or fills_view(boxes[anchor].span.extent())
+  claim written_of(boxes).size > anchor and written_of(boxes)[..anchor + 1] == boxes[..anchor + 1]
+  claim written_of(boxes)[anchor..] == written_of(boxes[anchor..])
+
+  prove every i in 0..=anchor { boxes[i].is_written() }
+  prove written_of(boxes[..anchor]) == boxes[..anchor]
+  prove written_of(boxes[..anchor + 1]) == boxes[..anchor + 1]
+  prove boxes == boxes[..anchor] + boxes[anchor..]
+  prove boxes == boxes[..anchor + 1] + boxes[anchor + 1..]
+}
+
+// A path that's cut off at a scene's first box can go on along that scene's written boxes.
+pub proof fn path_goes_on(
+  earlier: [Level],
+  earlier_id: Int,
+  way: [Placed],
+  openings: Openings,
+  letters: [Text],
+) {
+  require way.size > 0, is_chain(way, openings.by_place, letters), openings.is_sound(letters.size)
+  require is_linked(earlier, letters, earlier_id), earlier_id <= openings.next_id
+  require is_on(way[0], earlier, letters)
+
+  spec depth = way[0].depth
+  spec path = earlier[..depth] + levels_along(way, openings.by_place, letters)
+  claim is_linked(path, letters, openings.next_id)
+  claim every i, box in way { box.depth == depth + i and is_on(box, path, letters) }
+
+  prove every i in 0..=depth { path[..i] == earlier[..i] }
+  prove every i in 0..way.size { way[i].depth == depth + i and is_on(way[i], path, letters) } by {
+    box_is_on_the_path(path, way, openings.by_place, letters, i)
+  }
+
+  prove every i in depth..path.size {
+    is_on(way[i - depth], path, letters) and path[i].place == way[i - depth].place
+  }
+}
+
+proof fn box_is_on_the_path(
+  path: [Level],
+  way: [Placed],
+  open: Map<Place, Opening>,
+  letters: [Text],
+  i: Int,
+) {
+  require 0 <= i < way.size, is_chain(way, open, letters), is_on(way[0], path, letters)
+  require path[way[0].depth..] == levels_along(way, open, letters)
+  claim way[i].depth == way[0].depth + i and is_on(way[i], path, letters)
+  decreases i
+
+  if i > 0 {
+    box_is_on_the_path(path, way, open, letters, i - 1)
+    spec depth = way[0].depth + i - 1
+    prove path[depth] == levels_along(way, open, letters)[i - 1]
+    one_more_letter(path, depth, letters)
+  }
+}
+
+pub proof fn one_more_letter(path: [Level], depth: Int, letters: [Text]) {
+  require 0 <= depth < path.size, path[depth].letter < letters.size
+  claim spelled(path[..depth + 1], letters)
+    == spelled(path[..depth], letters) + letters[path[depth].letter].bytes
+
+  prove path[..depth + 1][..depth] == path[..depth]
+}
+
+pub proof fn text_begins_with_its_start(path: [Level], depth: Int, letters: [Text]) {
+  require 0 <= depth <= path.size
+  claim spelled(path[..depth], letters).is_prefix_of(spelled(path, letters))
+  decreases path.size
+
+  if depth < path.size {
+    text_begins_with_its_start(path[..path.size - 1], depth, letters)
+    prove path[..path.size - 1][..depth] == path[..depth]
+  }
+}
+
+// A box is opened after its parent, so ids grow along a path, and no two levels share a place.
+pub proof fn places_differ(path: [Level], letters: [Text], next_id: Int, outer: Int, inner: Int) {
+  require is_linked(path, letters, next_id), 0 <= outer < inner < path.size
+  claim path[outer].place.parent_id() < path[inner].place.parent_id()
+  decreases inner
+
+  if inner > outer + 1 { places_differ(path, letters, next_id, outer, inner - 1) }
+}
