@@ -29,3 +29,66 @@ proof fn frame_is_tiled(boxes: [LetterBox], placed: [Placed], letters: [Text]) {
     viewport.fractions_keep_their_order(placed[i].top(), placed[i].bottom())
   }
 }
+
+spec fn letters_of(boxes: [LetterBox]) -> [u8] {
+  last = boxes.last() else return []
+  letters_of(boxes[..boxes.size - 1]) + last.letter.bytes
+}
+
+spec fn only_written(boxes: [LetterBox]) -> [LetterBox] { boxes.filter(box => box.is_written) }
+
+proof fn written_are_described(boxes: [LetterBox], placed: [Placed], letters: [Text]) {
+  require describe_all(boxes, placed, letters)
+  claim describe_all(only_written(boxes), written_of(placed), letters)
+  decreases boxes.size
+
+  if boxes.size > 0 {
+    spec last = boxes.size - 1
+    written_are_described(boxes[..last], placed[..last], letters)
+    prove identical(
+      only_written(boxes),
+      only_written(boxes[..last]) + if boxes[last].is_written { [boxes[last]] } else { [] },
+    )
+    prove written_of(placed)
+      == written_of(placed[..last]) + if boxes[last].is_written { [placed[last]] } else { [] }
+  }
+}
+
+proof fn frame_spells_the_path(
+  boxes: [LetterBox],
+  placed: [Placed],
+  path: [Level],
+  letters: [Text],
+) {
+  require describe_all(boxes, placed, letters), placed.size > 0, placed[0].is_written()
+  require ends_path(written_of(placed), path, letters)
+  claim are_written_along(boxes, path)
+  claim placed[0].depth <= path.size
+    and spelled(path, letters)
+      == spelled(path[..placed[0].depth], letters) + letters_of(only_written(boxes[1..]))
+
+  written_are_described(boxes, placed, letters)
+  prove identical(only_written(boxes), [boxes[0]] + only_written(boxes[1..]))
+  prove written_of(placed)[0] == placed[0]
+  spec inner = only_written(boxes[1..])
+  prove every i in 0..inner.size { describes(inner[i], written_of(placed)[i + 1], letters) }
+  letters_end_the_text(inner, path, letters)
+}
+
+proof fn letters_end_the_text(boxes: [LetterBox], path: [Level], letters: [Text]) {
+  spec depth = path.size - boxes.size
+
+  require depth >= 0,
+    every i, box in boxes {
+      is_labeled(box, letters) and box.letter_index == path[depth + i].letter
+    }
+
+  claim spelled(path, letters) == spelled(path[..depth], letters) + letters_of(boxes)
+
+  decreases boxes.size
+
+  if boxes.size > 0 {
+    letters_end_the_text(boxes[..boxes.size - 1], path[..path.size - 1], letters)
+    prove path[..path.size - 1][..depth] == path[..depth]
+  }
+}

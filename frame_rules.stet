@@ -54,3 +54,20 @@ spec fn is_followed_by(box: LetterBox, next: LetterBox, letter_count: Int) -> Bo
       letter == letter_count - 1
     }
 }
+
+// Rule 3: the text is the letters of the boxes that I'm in.
+//
+// The written boxes are the first box and one more at each depth, down to the last letter of the
+// path. Each shows the letter that the path has at that depth.
+spec fn are_written_along(boxes: [LetterBox], path: [Level]) -> Bool {
+  spec written = boxes.filter(box => box.is_written)
+  boxes.size > 0
+    and boxes[0].is_written
+    and boxes[0].depth >= 0
+    and boxes[0].depth + written.size == path.size + 1
+    and every i, box in written {
+      box.depth == boxes[0].depth + i
+        and (box.letter_index else -1)
+          == if box.depth == 0 { -1 } else { path[box.depth - 1].letter }
+    }
+}

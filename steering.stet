@@ -10,12 +10,14 @@ part frame_rules, frame_lemmas
 
 import ./controls
 import ./layout/motion { Motion }
+import ./layout/path { ends_path, spelled }
 import ./layout/scene { Placed, Scene }
 import ./layout/shares { Shares, is_weight }
 import ./layout/span { view_height }
 import ./layout/tiling { inner_boxes_are_tiled, is_tiled }
-import ./layout/trail { Start, Trail }
+import ./layout/trail { Level, Start, Trail }
 import ./layout/viewport { fraction, is_under_crosshair }
+import ./layout/written { written_of }
 
 pub type Input = controls.Input
 
@@ -122,6 +124,9 @@ pub fn Writer.step<E>(
     }
   }
 
+  claim if succeeds { are_written_along(result.boxes, @trail.path) }
+  claim if succeeds { result.text == spelled(@trail.path, @trail.letters) }
+
   if not input.is_finite() { fail StepError.input_not_finite }
   elapsed = (now - (@last_time else now)).clamp(0s, @options.longest_step)
   movement = Motion(input.heading(@options.rest_radius), @options.speed * elapsed.float_seconds())
@@ -137,7 +142,9 @@ pub fn Writer.step<E>(
   proof inner_boxes_are_tiled(laid_out.boxes, anchor, @trail.letters.size)
   proof frame_is_tiled(boxes, laid_out.boxes[anchor..], @trail.letters)
 
+  spec in_view = laid_out.boxes[anchor..]
   @trail.settle(laid_out)
+  proof frame_spells_the_path(boxes, in_view, @trail.path, @trail.letters)
   @last_time = now
   Frame { text: written_text(@trail.text, boxes), boxes }
 }
@@ -176,7 +183,11 @@ fn describe(box: Placed, letters: [Text]) -> LetterBox {
 
 // The first box is the anchor, whose text already ends with its letter.
 fn written_text(take anchor_text: Text, boxes: [LetterBox]) -> Text {
-  for box in boxes[1..] {
+  claim result == old anchor_text + letters_of(only_written(boxes[1..]))
+
+  for done, box in boxes[1..] {
+    invariant anchor_text == old anchor_text + letters_of(only_written(boxes[1..][..done]))
+
     if box.is_written { anchor_text.add(box.letter) }
   }
 

@@ -34,6 +34,13 @@ pub spec fn is_on(box: Placed, path: [Level], letters: [Text]) -> Bool {
     and box.text_size == spelled(path[..box.depth], letters).size
 }
 
+// Whether these are the boxes at the path's last few depths.
+pub spec fn ends_path(way: [Placed], path: [Level], letters: [Text]) -> Bool {
+  every i, box in way {
+    box.depth == path.size + 1 - way.size + i and is_on(box, path, letters)
+  }
+}
+
 pub spec fn are_kept_in(levels: [Level], open: Map<Place, Opening>) -> Bool {
   every level in levels { open.get(level.place) == level.opening }
 }
@@ -92,7 +99,7 @@ pub proof fn path_goes_on(
   spec depth = way[0].depth
   spec path = earlier[..depth] + levels_along(way, openings.by_place, letters)
   claim is_linked(path, letters, openings.next_id)
-  claim every i, box in way { box.depth == depth + i and is_on(box, path, letters) }
+  claim ends_path(way, path, letters)
 
   prove every i in 0..=depth { path[..i] == earlier[..i] }
   prove every i in 0..way.size { way[i].depth == depth + i and is_on(way[i], path, letters) } by {

@@ -4,8 +4,8 @@
 // the root. Going in hands that job to a child, and backing out hands it to a parent, so the
 // coordinates stay small however long the text grows.
 import ./path {
-  are_kept_in, is_linked, is_on, levels_along, one_more_letter, path_goes_on, places_differ,
-  spelled, text_begins_with_its_start, way_passes_the_anchor,
+  are_kept_in, ends_path, is_linked, is_on, levels_along, one_more_letter, path_goes_on,
+  places_differ, spelled, text_begins_with_its_start, way_passes_the_anchor,
 }
 import ./scene { Opening, Openings, Place, Placed, Scene, spell }
 import ./span { Span, offset, view_height }
@@ -93,6 +93,11 @@ pub fn Trail.settle(edit self, take laid_out: Scene) {
   proved require @is_continued_by(laid_out)
   claim @letters == old @letters and @path == (old self).path_after(old laid_out)
   claim @anchor == (old laid_out).boxes[find_anchor((old laid_out).boxes)]
+  claim ends_path(
+    written_of((old laid_out).boxes[find_anchor((old laid_out).boxes)..]),
+    @path,
+    @letters,
+  )
 
   spec (depth, way, path) =
     (laid_out.boxes[0].depth, written_of(laid_out.boxes), @path_after(laid_out))
