@@ -5,14 +5,48 @@ spec fn describes(box: LetterBox, placed: Placed, letters: [Text]) -> Bool {
   is_labeled(box, letters)
     and (box.letter_index else -1) == placed.letter()
     and box.depth == placed.depth
-    and box.top == fraction(placed.top(), view_height)
-    and box.bottom == fraction(placed.bottom(), view_height)
+    and shows(box, placed.span.extent())
     and box.is_written == is_under_crosshair(placed.span.extent())
     and box.is_written == (box.top <= 0.5 < box.bottom and box.left <= 0.5)
 }
 
 spec fn describe_all(boxes: [LetterBox], placed: [Placed], letters: [Text]) -> Bool {
   boxes.size == placed.size and every i in 0..boxes.size { describes(boxes[i], placed[i], letters) }
+}
+
+proof fn frame_keeps_the_rules(
+  boxes: [LetterBox],
+  placed: [Placed],
+  anchor: Int,
+  path: [Level],
+  letters: [Text],
+) {
+  require 0 <= anchor < placed.size, describe_all(boxes, placed[anchor..], letters)
+  require is_tiled(placed, letters.size), tiling.holds_up_to(placed, anchor, placed.size)
+  require viewport.is_covered_by(placed[anchor].span)
+  require every i, box in placed {
+    if box.is_written() { i + 1 < placed.size and placed[i + 1].depth > box.depth }
+  }
+
+  require ends_path(written_of(placed[anchor..]), path, letters)
+  require every box in written_of(placed[anchor..]) { is_reached(box, placed[0], path) }
+
+  claim fill_their_parents(boxes, letters) and are_written_under_the_crosshair(boxes)
+  claim are_written_along(boxes, path) and are_placed_along(boxes, path, placed[0])
+  claim is_spelled_after(placed[anchor].depth, boxes, path, letters)
+
+  inner_boxes_are_tiled(placed, anchor, letters.size)
+  frame_is_tiled(boxes, placed[anchor..], letters)
+  frame_spells_the_path(boxes, placed[anchor..], path, letters)
+  frame_is_placed(boxes, placed[anchor..], placed[0], path, letters)
+}
+
+// Whether the written boxes inside the first one spell the path from this depth on.
+spec fn is_spelled_after(depth: Size, boxes: [LetterBox], path: [Level], letters: [Text]) -> Bool {
+  depth <= path.size
+    and boxes.size > 0
+    and spelled(path, letters)
+      == spelled(path[..depth], letters) + letters_of(only_written(boxes[1..]))
 }
 
 proof fn frame_is_tiled(boxes: [LetterBox], placed: [Placed], letters: [Text]) {
@@ -63,9 +97,7 @@ proof fn frame_spells_the_path(
   require describe_all(boxes, placed, letters), placed.size > 0, placed[0].is_written()
   require ends_path(written_of(placed), path, letters)
   claim are_written_along(boxes, path)
-  claim placed[0].depth <= path.size
-    and spelled(path, letters)
-      == spelled(path[..placed[0].depth], letters) + letters_of(only_written(boxes[1..]))
+  claim is_spelled_after(placed[0].depth, boxes, path, letters)
 
   written_are_described(boxes, placed, letters)
   prove identical(only_written(boxes), [boxes[0]] + only_written(boxes[1..]))
@@ -90,5 +122,22 @@ proof fn letters_end_the_text(boxes: [LetterBox], path: [Level], letters: [Text]
   if boxes.size > 0 {
     letters_end_the_text(boxes[..boxes.size - 1], path[..path.size - 1], letters)
     prove path[..path.size - 1][..depth] == path[..depth]
+  }
+}
+
+proof fn frame_is_placed(
+  boxes: [LetterBox],
+  placed: [Placed],
+  outermost: Placed,
+  path: [Level],
+  letters: [Text],
+) {
+  require describe_all(boxes, placed, letters)
+  require every box in written_of(placed) { is_reached(box, outermost, path) }
+  claim are_placed_along(boxes, path, outermost)
+
+  written_are_described(boxes, placed, letters)
+  prove every i in 0..only_written(boxes).size {
+    is_reached(written_of(placed)[i], outermost, path)
   }
 }

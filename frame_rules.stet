@@ -55,6 +55,14 @@ spec fn is_followed_by(box: LetterBox, next: LetterBox, letter_count: Int) -> Bo
     }
 }
 
+// A box is written just when it's drawn under the crosshair, and then its children are shown too.
+spec fn are_written_under_the_crosshair(boxes: [LetterBox]) -> Bool {
+  every i, box in boxes {
+    box.is_written == (box.top <= 0.5 < box.bottom and box.left <= 0.5)
+      and if box.is_written { i + 1 < boxes.size and boxes[i + 1].depth > box.depth }
+  }
+}
+
 // Rule 3: the text is the letters of the boxes that I'm in.
 //
 // The written boxes are the first box and one more at each depth, down to the last letter of the
@@ -70,4 +78,27 @@ spec fn are_written_along(boxes: [LetterBox], path: [Level]) -> Bool {
         and (box.letter_index else -1)
           == if box.depth == 0 { -1 } else { path[box.depth - 1].letter }
     }
+}
+
+// Rule 3: backing out of a box removes its letter, and no other.
+//
+// `outermost` is a box on the old path, where the step has moved it to. The letters that lead to it
+// stay, and so do those after it whose boxes are still under the crosshair. The next one goes.
+spec fn loses_only_what_was_left(before: [Level], after: [Level], outermost: Placed) -> Bool {
+  spec depth = outermost.depth
+  depth <= before.size
+    and part_after(depth + still_written(outermost.span.extent(), before[depth..]), before, after)
+}
+
+// Rule 4, for the written boxes: each is where its shares put it, inside the box that was moved.
+spec fn are_placed_along(boxes: [LetterBox], path: [Level], outermost: Placed) -> Bool {
+  every box in boxes.filter(box => box.is_written) {
+    outermost.depth <= box.depth <= path.size
+      and shows(box, follow(outermost.span.extent(), path[outermost.depth..box.depth]))
+  }
+}
+
+spec fn shows(box: LetterBox, extent: Extent) -> Bool {
+  box.top == fraction(extent.top, view_height)
+    and box.bottom == fraction(extent.bottom, view_height)
 }

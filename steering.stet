@@ -9,11 +9,14 @@ pub module
 part frame_rules, frame_lemmas
 
 import ./controls
+import ./layout/backing_out {
+  follow, is_reached, keeps_what_is_still_written, part_after, still_written,
+}
 import ./layout/motion { Motion }
 import ./layout/path { ends_path, spelled }
 import ./layout/scene { Placed, Scene }
 import ./layout/shares { Shares, is_weight }
-import ./layout/span { view_height }
+import ./layout/span { Extent, view_height }
 import ./layout/tiling { inner_boxes_are_tiled, is_tiled }
 import ./layout/trail { Level, Start, Trail }
 import ./layout/viewport { fraction, is_under_crosshair }
@@ -91,6 +94,10 @@ pub type Writer {
 
 // Boxes appear in the order of `letters`. A letter can be any text, such as "é", "\n" or "the".
 pub fn Writer.new(letters: [Text], options: Options = Options {}) -> Writer fails AlphabetError {
+  claim if succeeds {
+    result.trail.letters == letters and result.trail.path.is_empty()
+  }
+
   // A lone letter would fill its parent, and so be written without end.
   if letters.size < 2 { fail :too_few_letters }
 
@@ -117,36 +124,50 @@ pub fn Writer.step<E>(
   weights_after: fn(Str) -> List<F64> fails E,
 ) -> Frame fails StepError | E {
   claim if fails { identical(self, old self) }
-  claim if succeeds { fill_their_parents(result.boxes, @trail.letters) }
-  claim if succeeds {
-    every box in result.boxes {
-      box.is_written == (box.top <= 0.5 < box.bottom and box.left <= 0.5)
-    }
-  }
+  claim identical(@options, old @options) and @trail.letters == old @trail.letters
 
+  // The next step counts its time from this one, even if this one moved nothing.
+  claim if succeeds { @last_time == now }
+
+  claim if succeeds { fill_their_parents(result.boxes, @trail.letters) }
+  claim if succeeds { are_written_under_the_crosshair(result.boxes) }
   claim if succeeds { are_written_along(result.boxes, @trail.path) }
   claim if succeeds { result.text == spelled(@trail.path, @trail.letters) }
+  claim if succeeds {
+    spec moved = (old self).start_after(input, now).outermost
+    loses_only_what_was_left(old @trail.path, @trail.path, moved)
+      and are_placed_along(result.boxes, @trail.path, moved)
+      and is_reached(@trail.anchor, moved, @trail.path)
+  }
 
   if not input.is_finite() { fail StepError.input_not_finite }
-  elapsed = (now - (@last_time else now)).clamp(0s, @options.longest_step)
-  movement = Motion(input.heading(@options.rest_radius), @options.speed * elapsed.float_seconds())
-
-  Start { outermost, text, known } = @trail.start_at(movement.apply(@trail.anchor.span))
-  open_height = (@options.open_height * F64(view_height)).to_int() else panic("it's at most 1")
+  Start { outermost, text, known } = @start_after(input, now)
+  open_height = in_units(@options.open_height)
   laid_out = scene.lay_out(outermost, text, known, @trail.letters, open_height, before => {
     checked_shares(weights_after(before), @trail.letters.size)
   })
 
   anchor = trail.find_anchor(laid_out.boxes)
   boxes = laid_out.boxes[anchor..].map(box => describe(box, @trail.letters))
-  proof inner_boxes_are_tiled(laid_out.boxes, anchor, @trail.letters.size)
-  proof frame_is_tiled(boxes, laid_out.boxes[anchor..], @trail.letters)
-
-  spec in_view = laid_out.boxes[anchor..]
+  spec placed = laid_out.boxes
+  proof keeps_what_is_still_written(@trail.path, laid_out, known, @trail.letters)
   @trail.settle(laid_out)
-  proof frame_spells_the_path(boxes, in_view, @trail.path, @trail.letters)
+  proof frame_keeps_the_rules(boxes, placed, anchor, @trail.path, @trail.letters)
   @last_time = now
   Frame { text: written_text(@trail.text, boxes), boxes }
+}
+
+// Where to start laying out, once this step's steering has moved the boxes.
+fn Writer.start_after(self, input: Input, now: Duration) -> Start {
+  elapsed = (now - (@last_time else now)).clamp(0s, @options.longest_step)
+  movement = Motion(input.heading(@options.rest_radius), @options.speed * elapsed.float_seconds())
+  @trail.start_at(movement.apply(@trail.anchor.span))
+}
+
+fn in_units(height: OpenHeight) -> Int {
+  claim result <= view_height
+
+  (height * F64(view_height)).to_int() else panic("it's at most 1")
 }
 
 fn checked_shares(weights: [F64], letter_count: Int) -> Shares {

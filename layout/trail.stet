@@ -3,12 +3,13 @@
 // Only one box has coordinates: the anchor, which is the innermost box that fills the view, or else
 // the root. Going in hands that job to a child, and backing out hands it to a parent, so the
 // coordinates stay small however long the text grows.
+import ./backing_out { follow, is_reached, way_is_followed }
 import ./path {
   are_kept_in, ends_path, is_linked, is_on, levels_along, one_more_letter, path_goes_on,
   places_differ, spelled, text_begins_with_its_start, way_passes_the_anchor,
 }
 import ./scene { Opening, Openings, Place, Placed, Scene, spell }
-import ./span { Span, offset, view_height }
+import ./span { Span, view_height }
 import ./tiling { are_filling_first }
 import ./viewport { fills_view, is_covered_by, is_filled_by }
 import ./written { is_way_in, written_of }
@@ -52,6 +53,15 @@ pub fn Trail.start_at(self, take span: Span) -> Start {
   claim is_covered_by(result.outermost.span)
   claim result.outermost.depth <= @anchor.depth and is_on(result.outermost, @path, @letters)
   claim result.known.is_sound(@letters.size) and result.known.next_id == @openings.next_id
+
+  // It's a box that fills the view and has the anchor at `span`, or else the root, held in view.
+  claim if result.outermost.depth > 0 {
+    fills_view(result.outermost.span.extent())
+      and follow(result.outermost.span.extent(), @path[result.outermost.depth..@anchor.depth])
+        == (old span).extent()
+  } else {
+    result.outermost.span == held_in_view(back_out(@levels, old span).1)
+  }
 
   // Every written box from there inward keeps its shares, however long the text is.
   claim are_kept_in(@path[result.outermost.depth..], result.known.by_place)
@@ -98,6 +108,11 @@ pub fn Trail.settle(edit self, take laid_out: Scene) {
     @path,
     @letters,
   )
+  claim every box in written_of((old laid_out).boxes[find_anchor((old laid_out).boxes)..]) {
+    is_reached(box, (old laid_out).boxes[0], @path)
+  }
+
+  claim is_reached(@anchor, (old laid_out).boxes[0], @path)
 
   spec (depth, way, path) =
     (laid_out.boxes[0].depth, written_of(laid_out.boxes), @path_after(laid_out))
@@ -105,6 +120,11 @@ pub fn Trail.settle(edit self, take laid_out: Scene) {
   anchor = find_anchor(boxes)
   proof way_passes_the_anchor(boxes, anchor)
   proof path_goes_on(@path, @openings.next_id, way, openings, @letters)
+  prove every i in 0..way.size { is_reached(way[i], way[0], path) } by {
+    way_is_followed(way, openings.by_place, @letters, 0, i)
+    prove path[depth..depth + i] == levels_along(way, openings.by_place, @letters)[0..i]
+  }
+
   proof text_begins_with_its_start(@levels, depth, @letters)
   prove @levels[..depth] == path[..depth] and @path[..depth] == path[..depth]
 
@@ -160,10 +180,10 @@ pub fn find_anchor(boxes: [Placed]) -> Int {
 // and its span.
 fn back_out(levels: [Level], anchor: Span) -> (Size, Span) {
   claim result.0 <= levels.size
-  claim result.0 == 0 or is_covered_by(result.1)
+  claim result.0 == 0 or fills_view(result.1.extent())
 
   // However many levels that takes, the anchor stays exactly where it is.
-  claim leads_to(result.1.top.value(), result.1.length(), levels[result.0..], anchor)
+  claim follow(result.1.extent(), levels[result.0..]) == anchor.extent()
 
   var depth = levels.size, span = anchor
   while depth > 0 and not is_filled_by(span) {
@@ -172,15 +192,6 @@ fn back_out(levels: [Level], anchor: Span) -> (Size, Span) {
   }
 
   (depth, span)
-}
-
-// Whether following `levels` inward, from a box with this top and length, ends at `anchor`.
-spec fn leads_to(top: Int, length: Int, levels: [Level], anchor: Span) -> Bool {
-  level = levels.first() else return top == anchor.top.value() and length == anchor.length()
-  shares = level.opening.shares.value
-  from = offset(length, shares.cuts[level.letter], shares.total())
-  to = offset(length, shares.cuts[level.letter + 1], shares.total())
-  leads_to(top + from, to - from, levels[1..], anchor)
 }
 
 // There's nothing outside the root, so the view stops against its edges.
