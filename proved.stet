@@ -14,3 +14,33 @@ pub fn step_with_table(
 
   writer.step(input, now, text => table.get(text) else fail NoWeights {})
 }
+
+// Weights that change each time they're asked for, as a model that learns may give. Whatever a
+// caller's function returns during one step, and wherever it fails, some list of answers is the
+// same.
+pub fn step_with_answers(
+  edit writer: Writer,
+  input: Input,
+  now: Duration,
+  take answers: List<List<F64>>,
+) -> Frame {
+  claim if fails { identical(writer, old writer) }
+
+  writer.step(input, now, _ => answers.pop() else fail NoWeights {})
+}
+
+// A step that refused everything would keep the other claims.
+pub fn step_with_weights(
+  edit writer: Writer,
+  input: Input,
+  now: Duration,
+  weights: [F64],
+) -> Frame {
+  claim if input.is_finite()
+      and weights.size == (old writer).letter_count()
+      and weights.all(weight => weight.is_finite() and weight >= 0.0) {
+    succeeds
+  }
+
+  writer.step(input, now, _ => weights)
+}

@@ -157,6 +157,8 @@ pub fn Writer.step<E>(
   Frame { text: written_text(@trail.text, boxes), boxes }
 }
 
+internal spec fn Writer.letter_count(self) -> Int { @trail.letters.size }
+
 // Where to start laying out, once this step's steering has moved the boxes.
 fn Writer.start_after(self, input: Input, now: Duration) -> Start {
   elapsed = (now - (@last_time else now)).clamp(0s, @options.longest_step)

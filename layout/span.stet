@@ -149,8 +149,7 @@ pub proof fn cuts_are_in_order(box: Extent, shares: Shares) {
 pub proof fn every_child_has_room(span: Span, shares: Shares, letter: Int) {
   require 0 <= letter < shares.count(), span.length() >= 0
 
-  claim (span.child(shares, letter).length() + 1) * even_share_divisor * shares.count()
-    > span.length()
+  claim (span.child(shares, letter).length() + 1) * 20 * shares.count() > span.length()
 
   spec (from, to, total) = (shares.cuts[letter], shares.cuts[letter + 1], shares.total())
   spec divisor = even_share_divisor * shares.count()
