@@ -79,12 +79,6 @@ proof fn written_are_described(boxes: [LetterBox], placed: [Placed], letters: [T
   if boxes.size > 0 {
     spec last = boxes.size - 1
     written_are_described(boxes[..last], placed[..last], letters)
-    prove identical(
-      only_written(boxes),
-      only_written(boxes[..last]) + if boxes[last].is_written { [boxes[last]] } else { [] },
-    )
-    prove written_of(placed)
-      == written_of(placed[..last]) + if boxes[last].is_written { [placed[last]] } else { [] }
   }
 }
 
@@ -121,7 +115,6 @@ proof fn letters_end_the_text(boxes: [LetterBox], path: [Level], letters: [Text]
 
   if boxes.size > 0 {
     letters_end_the_text(boxes[..boxes.size - 1], path[..path.size - 1], letters)
-    prove path[..path.size - 1][..depth] == path[..depth]
   }
 }
 
@@ -135,9 +128,4 @@ proof fn frame_is_placed(
   require describe_all(boxes, placed, letters)
   require every box in written_of(placed) { is_reached(box, outermost, path) }
   claim are_placed_along(boxes, path, outermost)
-
-  written_are_described(boxes, placed, letters)
-  prove every i in 0..only_written(boxes).size {
-    is_reached(written_of(placed)[i], outermost, path)
-  }
 }

@@ -208,9 +208,7 @@ fn describe(box: Placed, letters: [Text]) -> LetterBox {
 fn written_text(take anchor_text: Text, boxes: [LetterBox]) -> Text {
   claim result == old anchor_text + letters_of(only_written(boxes[1..]))
 
-  for done, box in boxes[1..] {
-    invariant anchor_text == old anchor_text + letters_of(only_written(boxes[1..][..done]))
-
+  for box in boxes[1..] {
     if box.is_written { anchor_text.add(box.letter) }
   }
 

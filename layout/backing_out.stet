@@ -58,13 +58,7 @@ pub proof fn keeps_what_is_still_written(
   )
 
   prove scene.boxes == [scene.boxes[0]] + scene.boxes[1..]
-  prove way[0] == scene.boxes[0]
-  spec (before, after) = (path[depth..], levels_along(way, openings.by_place, letters))
   paths_part(path, way, known, openings, letters, 0)
-  spec count = still_written(way[0].span.extent(), before)
-  prove before[0..] == before and after[0..] == after
-  prove path[..depth + count] == path[..depth] + before[..count]
-  prove (path[..depth] + after)[..depth + count] == path[..depth] + after[..count]
 }
 
 proof fn paths_part(
@@ -90,13 +84,10 @@ proof fn paths_part(
   prove level.place == way[at].place and known.by_place.get(level.place) == level.opening
   prove openings.by_place.get(level.place) == level.opening
   if is_under_crosshair(box.child(shares, level.letter)) {
-    prove at + 1 < way.size
     only_one_child_is_written(box, shares, level.letter, way[at + 1].letter())
     prove after[0] == level
     one_more_letter(path, depth, letters)
-    prove path[depth + 1..] == before[1..]
     paths_part(path, way, known, openings, letters, at + 1)
-    prove after[1..] == levels_along(way, openings.by_place, letters)[at + 1..]
     same_first_level(still_written(way[at + 1].span.extent(), before[1..]), before, after)
   }
 }
@@ -105,9 +96,6 @@ proof fn same_first_level(count: Int, before: [Level], after: [Level]) {
   require before.size > 0, after.size > 0, before[0] == after[0]
   require part_after(count, before[1..], after[1..])
   claim part_after(count + 1, before, after)
-
-  prove before[..count + 1] == [before[0]] + before[1..][..count]
-  prove after[..count + 1] == [after[0]] + after[1..][..count]
 }
 
 proof fn only_one_child_is_written(box: Extent, shares: Shares, letter: Int, other: Int) {
@@ -132,9 +120,5 @@ pub proof fn way_is_followed(
     == way[to].span.extent()
   decreases to - from
 
-  if from < to {
-    way_is_followed(way, open, letters, from + 1, to)
-    spec levels = levels_along(way, open, letters)
-    prove levels[from..to][1..] == levels[from + 1..to] and levels[from..to][0] == levels[from]
-  }
+  if from < to { way_is_followed(way, open, letters, from + 1, to) }
 }

@@ -77,11 +77,7 @@ pub proof fn way_passes_the_anchor(boxes: [Placed], anchor: Int) {
   claim written_of(boxes).size > anchor and written_of(boxes)[..anchor + 1] == boxes[..anchor + 1]
   claim written_of(boxes)[anchor..] == written_of(boxes[anchor..])
 
-  prove every i in 0..=anchor { boxes[i].is_written() }
-  prove written_of(boxes[..anchor]) == boxes[..anchor]
   prove written_of(boxes[..anchor + 1]) == boxes[..anchor + 1]
-  prove boxes == boxes[..anchor] + boxes[anchor..]
-  prove boxes == boxes[..anchor + 1] + boxes[anchor + 1..]
 }
 
 // A path that's cut off at a scene's first box can go on along that scene's written boxes.
@@ -101,33 +97,10 @@ pub proof fn path_goes_on(
   claim is_linked(path, letters, openings.next_id)
   claim ends_path(way, path, letters)
 
-  prove every i in 0..=depth { path[..i] == earlier[..i] }
-  prove every i in 0..way.size { way[i].depth == depth + i and is_on(way[i], path, letters) } by {
-    box_is_on_the_path(path, way, openings.by_place, letters, i)
-  }
+  prove every i in 0..way.size { way[i].depth == depth + i and is_on(way[i], path, letters) }
 
   prove every i in depth..path.size {
     is_on(way[i - depth], path, letters) and path[i].place == way[i - depth].place
-  }
-}
-
-proof fn box_is_on_the_path(
-  path: [Level],
-  way: [Placed],
-  open: Map<Place, Opening>,
-  letters: [Text],
-  i: Int,
-) {
-  require 0 <= i < way.size, is_chain(way, open, letters), is_on(way[0], path, letters)
-  require path[way[0].depth..] == levels_along(way, open, letters)
-  claim way[i].depth == way[0].depth + i and is_on(way[i], path, letters)
-  decreases i
-
-  if i > 0 {
-    box_is_on_the_path(path, way, open, letters, i - 1)
-    spec depth = way[0].depth + i - 1
-    prove path[depth] == levels_along(way, open, letters)[i - 1]
-    one_more_letter(path, depth, letters)
   }
 }
 
@@ -135,8 +108,6 @@ pub proof fn one_more_letter(path: [Level], depth: Int, letters: [Text]) {
   require 0 <= depth < path.size, path[depth].letter < letters.size
   claim spelled(path[..depth + 1], letters)
     == spelled(path[..depth], letters) + letters[path[depth].letter].bytes
-
-  prove path[..depth + 1][..depth] == path[..depth]
 }
 
 pub proof fn text_begins_with_its_start(path: [Level], depth: Int, letters: [Text]) {
@@ -146,7 +117,6 @@ pub proof fn text_begins_with_its_start(path: [Level], depth: Int, letters: [Tex
 
   if depth < path.size {
     text_begins_with_its_start(path[..path.size - 1], depth, letters)
-    prove path[..path.size - 1][..depth] == path[..depth]
   }
 }
 

@@ -141,8 +141,6 @@ pub proof fn cuts_are_in_order(box: Extent, shares: Shares) {
   } by {
     later_cut_is_lower(box, shares, i, j)
   }
-
-  last_cut_is_the_end(box.bottom - box.top, shares.total())
 }
 
 // To within the one unit that rounding may take, every child has 1/20 of an even share.

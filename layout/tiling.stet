@@ -128,35 +128,15 @@ pub proof fn tiling_goes_on(
     every j in i + 1..=done.size { holds_up_to(after, i, j) == holds_up_to(done, i, j) }
   }
 
-  prove every i in 0..done.size {
-    if holds_up_to(done, i, done.size) and box.depth <= done[i].depth {
-      is_followed_by(done[i], box, letter_count)
-    }
-  } by {
-    prove before[rest.size] == box
-  }
-
   prove are_joined(after, letter_count)
-  prove is_stack(pending, letter_count) by { stack_goes_on(rest, box, children, letter_count) }
+  prove is_stack(pending, letter_count)
   prove is_continued(box, pending, letter_count) by {
     box_is_continued(rest, box, children, letter_count)
   }
 
   prove every i in 0..done.size {
     if holds_up_to(after, i, after.size) { is_continued(done[i], pending, letter_count) }
-  } by {
-    prove holds_up_to(done, i, done.size) and after[done.size].depth > done[i].depth
-    outer_is_continued(done[i], rest, box, children, letter_count)
   }
-}
-
-proof fn stack_goes_on(rest: [Placed], box: Placed, children: [Placed], letter_count: Int) {
-  require is_stack(rest + [box], letter_count)
-  require children.is_empty() or fill(box, children, letter_count)
-  claim is_stack(rest + children, letter_count)
-
-  prove every i in 0..rest.size { rest[i] == (rest + [box])[i] }
-  prove (rest + [box])[rest.size] == box
 }
 
 proof fn box_is_continued(rest: [Placed], box: Placed, children: [Placed], letter_count: Int) {
@@ -164,33 +144,7 @@ proof fn box_is_continued(rest: [Placed], box: Placed, children: [Placed], lette
   require every child in children { child.depth > box.depth }
   claim is_continued(box, rest + children, letter_count)
 
-  prove (rest + [box])[rest.size] == box
-  prove every i in 0..rest.size { rest[i].depth <= box.depth } by {
-    stack_deepens(rest + [box], i, letter_count)
-  }
-}
-
-proof fn stack_deepens(stack: [Placed], i: Int, letter_count: Int) {
-  require is_stack(stack, letter_count), 0 <= i < stack.size
-  claim stack[i].depth <= stack[stack.size - 1].depth
-  decreases stack.size - i
-
-  if i + 1 < stack.size { stack_deepens(stack, i + 1, letter_count) }
-}
-
-proof fn outer_is_continued(
-  outer: Placed,
-  rest: [Placed],
-  box: Placed,
-  children: [Placed],
-  letter_count: Int,
-) {
-  require is_continued(outer, rest + [box], letter_count), box.depth > outer.depth
-  require every child in children { child.depth > box.depth }
-  claim is_continued(outer, rest + children, letter_count)
-
-  prove every i in 0..rest.size { rest[i] == (rest + [box])[i] }
-  prove (rest + [box])[rest.size] == box
+  prove every i in 0..rest.size { rest[i].depth <= box.depth }
 }
 
 pub proof fn tiling_ends(boxes: [Placed], letter_count: Int) {
@@ -226,13 +180,10 @@ pub proof fn filling_goes_on(
   require children.is_empty() or fill(box, children, letter_count)
   claim are_filling_first(done + [box], rest + children)
 
-  prove every i in 0..rest.size { rest[i] == (rest + [box])[i] }
-  prove (rest + [box])[rest.size] == box
   prove every i, child in children {
     if fills_view(child.span.extent()) { children.size == 1 and fills_view(box.span.extent()) }
   } by {
     prove if i > 0 { is_followed_by(children[i], children[i - 1], letter_count) }
-    prove if i + 1 < children.size { is_followed_by(children[i + 1], children[i], letter_count) }
   }
 }
 
@@ -241,11 +192,4 @@ pub proof fn inner_boxes_are_tiled(boxes: [Placed], outer: Int, letter_count: In
     0 <= outer < boxes.size,
     holds_up_to(boxes, outer, boxes.size)
   claim is_tiled(boxes[outer..], letter_count)
-
-  spec inner = boxes[outer..]
-  prove every i in 0..inner.size {
-    every j in i + 1..=inner.size {
-      holds_up_to(inner, i, j) == holds_up_to(boxes, outer + i, outer + j)
-    }
-  }
 }

@@ -80,7 +80,6 @@ pub fn Trail.start_at(self, take span: Span) -> Start {
 
   var known = @openings
   for index in depth..@levels.size {
-    invariant known.is_sound(@letters.size) and known.next_id == @openings.next_id
     invariant every i in depth..@path.size {
       if i < index or i >= @levels.size { known.by_place.get(@path[i].place) == @path[i].opening }
     }

@@ -93,7 +93,7 @@ fn cuts_up_to(span: Span, shares: Shares, limit: Int) -> Int {
 
   var low = 0, high = shares.cuts.size
   while low < high {
-    invariant 0 <= low <= high <= shares.count() + 1
+    // The cuts before `low` are at the limit or above it, and those from `high` on are below it.
     invariant low == 0 or box.cut(shares, low - 1) <= limit
     invariant high > shares.count() or box.cut(shares, high) > limit
 

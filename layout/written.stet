@@ -95,22 +95,10 @@ pub proof fn way_goes_on(
 
   spec way = written_of(done)
   opening_more_keeps_the_way(way, rest + [box], was_open, open, letters)
-  prove every i in 0..rest.size {
-    rest[i] == (rest + [box])[i] and rest[i] == (rest + children)[i]
-  }
 
-  prove every i in 0..children.size { children[i] == (rest + children)[rest.size + i] }
-  prove (rest + [box])[rest.size] == box
   if box.is_written() {
-    prove written_of(done + [box]) == way + [box]
     prove every other in rest { not other.is_written() }
     stack_has_at_most_one_written(children, letters.size)
-    prove is_chain(way + [box], open, letters)
-    prove has_at_most_one_written(rest + children)
-  } else {
-    prove written_of(done + [box]) == way
-    prove every child in children { not child.is_written() }
-    prove has_at_most_one_written(rest + children)
   }
 }
 
@@ -123,26 +111,9 @@ proof fn opening_more_keeps_the_way(
 ) {
   require is_partway_in(way, pending, was_open, letters), keeps_all(open, was_open)
   claim is_partway_in(way, pending, open, letters)
-
-  prove every box in way { was_open.has(box.place) }
-  prove every box in way { open.get(box.place) == was_open.get(box.place) }
 }
 
 proof fn stack_has_at_most_one_written(stack: [Placed], letter_count: Int) {
   require is_stack(stack, letter_count)
   claim has_at_most_one_written(stack)
-
-  prove every i in 0..stack.size {
-    every j in i + 1..stack.size { stack[j].bottom() <= stack[i].top() }
-  } by {
-    stack_rises(stack, i, j, letter_count)
-  }
-}
-
-proof fn stack_rises(stack: [Placed], lower: Int, upper: Int, letter_count: Int) {
-  require is_stack(stack, letter_count), 0 <= lower < upper < stack.size
-  claim stack[upper].bottom() <= stack[lower].top()
-  decreases upper
-
-  if upper > lower + 1 { stack_rises(stack, lower, upper - 1, letter_count) }
 }
