@@ -57,6 +57,24 @@ test "backing out of a long passage passes every place that it was written throu
   }
 }
 
+test "the model is given the whole text so far, to the end of a long passage" {
+  var session = Session()
+  while session.innermost().depth < passage_size {
+    depth = session.innermost().depth
+    var asked = List<Text>()
+    session.now += 500ms
+    session.frame = session.writer.step(going_in, session.now, text => {
+      asked.push(text)
+      letters.map(_ => 0.2 + session.model.float())
+    })
+
+    // A box beside the crosshair may open too, and the rest are those of the new letters.
+    on_the_way = asked.filter(text => session.frame.text.starts_with(text))
+    expect on_the_way.size == session.innermost().depth - depth
+    expect on_the_way.last() == session.frame.text
+  }
+}
+
 // In one step, makes the largest box that isn't written and is wholly in view 1.5 views tall, in
 // the view's middle. After that the view holds nothing but that box and its children.
 fn Session.enter_a_box(edit self) {
