@@ -30,5 +30,6 @@ SPEC.md is silent on these. Each has the answer that the package gives today.
   fails the step.
 - The first step moves nothing. Nor does one whose time is earlier than the last, and later steps
   count from that earlier time.
+- Time in which nothing moved, as while the input is `:absent`, isn't made up for afterward.
 - When two boxes meet exactly on the crosshair, the lower one is written.
 - A frame leaves out the boxes around one that fills the whole view, since it hides them.

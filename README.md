@@ -68,23 +68,50 @@ lasts, since it keeps every box of the run in view: 0.2 ms a step after 100 in a
 1,000, growing with the square of the run. bench/main.stet measures the times.
 
 ## What's proved
-These are about the layout's whole-number coordinates, which have no size limit, for calls that return.
-- A box's children fill it exactly, each beginning where the one before it ends.
+These hold for calls that return, with any alphabet, options and length of text. Those about `step`
+are proved for weights that come from a table or from a list of answers, which may hold any numbers,
+change each time or fail (proved.stet). frame_rules.stet has their exact words.
+
+Of every frame that `step` returns:
+- The boxes inside a box fill the part of it that's in view, exactly and in the alphabet's order.
+  Only the view's top or bottom can hide a letter.
+- A box is marked as written just when it's drawn under the crosshair, and then it shows its children.
+- The text is the letters of the boxes that the writer is in: those around the frame's first box,
+  and then each written box's, whole and in order.
+
+From one step to the next:
+- A letter stays in the text if its box and those around it are still under the crosshair after the
+  move. The first whose box isn't is removed, with those after it.
+- The boxes of the letters that stay keep their shares, whatever the weights have become, and are
+  exactly where the move puts them. At the root's edges the view is held back, by no more than it
+  has to be. How far an input moves the boxes is only tested.
+- Each step that succeeds records its time for the next, even if it moved nothing.
+- A step that fails leaves the Writer exactly as it was.
+- Weights are refused unless there's one for each letter, finite and not negative. A step with a
+  finite position, whose model always gives the same good weights, is never refused.
+
+Of the layout's whole-number coordinates, which have no size limit:
 - Every letter gets at least 1/20 of an even share of its parent, whatever the weights, less a
   rounding error of 2^-48 of the view.
-- Working outward to the boxes around the current one, by any number of levels, leaves it exactly
-  where it was. At the root's edges the view is held back, by no more than it has to be.
-- The box that a layout starts from covers the view from top to bottom.
-- A step that fails leaves the Writer exactly as it was. That's proved for weights looked up in a
-  table, which may hold any numbers or lack the text (proved.stet).
+- The box whose coordinates are moved always covers the view, so they have at least 48 bits.
 
 ## What's only tested
-- That a frame lists the right boxes, in order and in proportion to their weights, and that its
-  text is that of the boxes under the crosshair.
-- That boxes move only as they're steered, even when the weights keep changing. This and the above
-  are checked on every frame of generated journeys, and of passages of 1,500 letters.
+- That boxes move as far as the pointer or axis, the time and the options say, and no further, even
+  against the root's edges. That each option is followed across its range, and that a pause or a
+  stall causes no jump.
+- That the boxes which aren't written stay put when the weights change.
+- That boxes are in proportion to their weights, reach as far left as their height says, and open at
+  `open_height`.
+- That the model is asked once for each box that opens, and is given that box's text.
+- That steering shows the same frames after 100,000 letters as at the start, and that backing out of
+  them all retraces the way in.
 - That a simulated writer can write and correct any short word by pointer or by axis, even with
-  weights of zero, and can back out to an empty text.
-- That bad alphabets, positions and weights are refused, and that nothing else panics.
+  weights of zero, and can back out to an empty text. The words are in an alphabet of four letters.
+- That bad alphabets and positions are refused, and that a step ends and doesn't panic.
+
+tests/watcher.tests checks the first four on every frame of generated journeys, with alphabets of 2
+to 27 letters, letters of several bytes, changing options and uneven timing. If a step ends against
+the root's edge and its two frames share no edge to measure by, it's held only to a speed limit.
+That takes a long step, or an `open_height` above 0.25.
 
 The demo page is tested in a simulated browser that has no pointer, and hasn't been tried in a real one.
