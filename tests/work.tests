@@ -15,9 +15,12 @@ type Session {
   frame: Frame = Frame { boxes: [], text: "" },
 }
 
+fn weights_for(likely_letter: Int) -> List<F64> {
+  List.filled_by(letters.size, letter => if letter == likely_letter { 1.0 } else { 0.0 })
+}
+
 fn Session.new(likely_letter: Int) -> Session {
-  weights = List.filled_by(letters.size, letter => if letter == likely_letter { 1.0 } else { 0.0 })
-  var session = Session { writer: Writer(letters, hurried), weights }
+  var session = Session { writer: Writer(letters, hurried), weights: weights_for(likely_letter) }
   _ = session.step(:absent, 0s)
   session
 }
@@ -36,4 +39,43 @@ test "a pointer left in a corner doesn't slow the steps down, and nor does erasi
 
   input = each(corner, Input.pointer(0.0, 0.5))
   expect late.step(input, 16ms) < 2 * early.step(input, 16ms)
+}
+
+type Letter = Int where 0 <= it < 3
+type Quarters = Int where 0 <= it <= 4
+type StepCount = Int where 2 <= it <= 12
+
+// A leg goes in at full speed, and then tries ordinary frames with the pointer at (x, y).
+data Leg { likely_letter: Letter, aim: Quarters, count: StepCount, x: Quarters, y: Quarters }
+type Legs = List<Leg> where it.size <= 4
+
+// A step may work on the boxes of the frames before and after it, and on the letters that it writes
+// or removes. With the rest of the text, it may only make a few copies.
+fn budget(before: Frame, after: Frame) -> Int {
+  var kept = 0
+  while before.text.get(kept) is some(letter) and after.text.get(kept) == letter { kept += 1 }
+
+  changed = before.text.size + after.text.size - 2 * kept
+  4000 * (before.boxes.size + after.boxes.size + changed) + 8 * kept
+}
+
+// One step may go over its budget, since a list that outgrows its room is moved whole.
+fn Session.hold_within_budget(edit self, x: Quarters, y: Quarters, time: Duration, count: Int) {
+  var was_over = false
+  for _ in 0..count {
+    before = @frame
+    bytes = @step(:pointer(F64(x) / 4.0, F64(y) / 4.0), time)
+    allowed = budget(before, @frame)
+    expect bytes <= allowed or not was_over
+    was_over = bytes > allowed
+  }
+}
+
+test "wherever the writer goes, a step does no work for letters that are out of view" (legs: Legs) {
+  var session = Session(0)
+  for leg in legs {
+    session.weights = weights_for(leg.likely_letter)
+    session.hold_within_budget(4, leg.aim, 500ms, leg.count)
+    session.hold_within_budget(leg.x, leg.y, 16ms, 2)
+  }
 }
