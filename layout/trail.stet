@@ -11,16 +11,22 @@ import ./path {
 import ./scene { Opening, Openings, Place, Placed, Scene, spell }
 import ./span { Span, view_height }
 import ./tiling { are_filling_first }
-import ./viewport { fills_view, is_covered_by, is_filled_by }
+import ./viewport { Side, fills_view, is_covered_by, is_filled_by, uncovered_side }
 import ./written { is_way_in, written_of }
 
 // A box around the anchor, and the letter by which the writer went further in.
 pub data Level { place: Place, text_size: Size, opening: Opening, letter: Int }
   where 0 <= letter < opening.shares.count()
 
+// The edge of this box that its letter's box shares, if any.
+fn Level.side(self) -> Side? {
+  if @letter == 0 { :top } else if @letter == @opening.shares.count() - 1 { :bottom } else { none }
+}
+
 pub type Trail {
   pub readonly letters: List<Text>,
   levels: List<Level>,  // From the root inward.
+  leading_run: Size,    // How many of them, from the root, repeat one letter.
   pub readonly anchor: Placed,
   pub readonly text: Text,          // The anchor's.
   pub readonly openings: Openings,  // Of the boxes in view.
@@ -30,6 +36,7 @@ pub type Trail {
 }
   claim is_on(@anchor, @path, @letters) and @levels == @path[..@anchor.depth]
   claim @text == spelled(@levels, @letters)
+  claim is_leading_run(@leading_run, @levels)
   claim is_linked(@path, @letters, @openings.next_id) and @openings.is_sound(@letters.size)
   claim @anchor.depth <= @path.size and are_kept_in(@path[@anchor.depth..], @openings.by_place)
 
@@ -43,7 +50,15 @@ pub fn Trail.new(letters: [Text]) -> Trail {
   claim result.letters == letters and result.path.is_empty()
 
   root = Placed { place: :root, span: Span.of_view(), depth: 0, text_size: 0 }
-  Trail { letters, levels: [], anchor: root, text: "", openings: Openings {}, path: proof_only([]) }
+  Trail {
+    letters,
+    levels: [],
+    leading_run: 0,
+    anchor: root,
+    text: "",
+    openings: Openings {},
+    path: proof_only([]),
+  }
 }
 
 // Where to start laying out if the anchor moves to `span`. This changes nothing, since the layout
@@ -54,25 +69,16 @@ pub fn Trail.start_at(self, take span: Span) -> Start {
   claim result.outermost.depth <= @anchor.depth and is_on(result.outermost, @path, @letters)
   claim result.known.is_sound(@letters.size) and result.known.next_id == @openings.next_id
 
-  // It's a box that fills the view and has the anchor at `span`, or else the root, held in view.
-  claim if result.outermost.depth > 0 {
-    fills_view(result.outermost.span.extent())
-      and follow(result.outermost.span.extent(), @path[result.outermost.depth..@anchor.depth])
-        == (old span).extent()
-  } else {
-    result.outermost.span == held_in_view(back_out(@levels, old span).1)
-  }
+  // It's a box that has the anchor at `span`, held back only if the root's edge would show.
+  spec moved = back_out(@levels, @leading_run, old span)
+  claim result.outermost.depth == moved.0 and result.outermost.span == held_in_view(moved.1)
+  claim result.outermost.depth == 0 or fills_view(result.outermost.span.extent())
 
   // Every written box from there inward keeps its shares, however long the text is.
   claim are_kept_in(@path[result.outermost.depth..], result.known.by_place)
 
-  (depth, outer) = back_out(@levels, span)
-  var outermost = Placed {
-    ..@anchor,
-    span: if depth == 0 { held_in_view(outer) } else { outer },
-    depth,
-  }
-
+  (depth, outer) = back_out(@levels, @leading_run, span)
+  var outermost = Placed { ..@anchor, span: held_in_view(outer), depth }
   if @levels.get(depth) is some(level) {
     outermost.place = level.place
     outermost.text_size = level.text_size
@@ -143,6 +149,7 @@ pub fn Trail.settle(edit self, take laid_out: Scene) {
   }
 
   prove boxes[anchor] == way[anchor]
+  @leading_run = count_leading_run(@levels, min(@leading_run, boxes[0].depth))
   @anchor = boxes[anchor]
   @openings = openings
   @path = proof_only(path)
@@ -175,17 +182,42 @@ pub fn find_anchor(boxes: [Placed]) -> Int {
   boxes.find_last_where(box => is_filled_by(box.span)) else 0
 }
 
-// Goes outward from the anchor until a box fills the view or is the root, and returns its depth
-// and its span.
-fn back_out(levels: [Level], anchor: Span) -> (Size, Span) {
+spec fn is_leading_run(size: Int, levels: [Level]) -> Bool {
+  0 <= size <= levels.size and every i in 0..size { levels[i].letter == levels[0].letter }
+}
+
+// This goes on from a part of the run that's known, so that a step doesn't count it all again.
+fn count_leading_run(levels: [Level], known: Size) -> Size {
+  proved require is_leading_run(known, levels)
+  claim is_leading_run(result, levels)
+  claim result == levels.size or levels[result].letter != levels[0].letter
+
+  var size = known
+  while size < levels.size and levels[size].letter == levels[0].letter { size += 1 }
+
+  size
+}
+
+// Goes outward from the anchor until a box is the root, fills the view, or would fill it if it were
+// held against the root's edge. Returns its depth and its span.
+fn back_out(levels: [Level], leading_run: Size, anchor: Span) -> (Size, Span) {
+  proved require is_leading_run(leading_run, levels)
   claim result.0 <= levels.size
-  claim result.0 == 0 or fills_view(result.1.extent())
+  claim result.0 == 0
+    or fills_view(result.1.extent())
+    or shows_the_roots_edge(result.1, levels[..result.0], levels[0].opening.shares.count())
 
   // However many levels that takes, the anchor stays exactly where it is.
   claim follow(result.1.extent(), levels[result.0..]) == anchor.extent()
 
   var depth = levels.size, span = anchor
   while depth > 0 and not is_filled_by(span) {
+    // A run of the first or the last letter shares an edge with the root. Going out to the root to
+    // hold it in view would give the same boxes, but cost each step a walk through the whole run.
+    if depth <= leading_run and uncovered_side(span) is some(side) and levels[0].side() == side {
+      break
+    }
+
     depth -= 1
     span = span.parent(levels[depth].opening.shares.value, levels[depth].letter)
   }
@@ -193,21 +225,31 @@ fn back_out(levels: [Level], anchor: Span) -> (Size, Span) {
   (depth, span)
 }
 
-// There's nothing outside the root, so the view stops against its edges.
-fn held_in_view(root: Span) -> Span {
+// Whether a box is tall enough to fill the view, and falls short only at an edge that it shares
+// with the root. `outer` leads to it.
+spec fn shows_the_roots_edge(box: Span, outer: [Level], letter_count: Int) -> Bool {
+  box.length() >= 2 * view_height
+    and (box.top.value() > 0 and (every level in outer { level.letter == 0 })
+      or box.bottom.value() < view_height
+        and (every level in outer { level.letter == letter_count - 1 }))
+}
+
+// There's nothing outside the root, so the view stops against its edges. `box` is one that
+// `back_out` ended at, so any gap that it leaves is outside the root.
+fn held_in_view(box: Span) -> Span {
   claim is_covered_by(result)
-  claim result.length() == max(root.length(), view_height)
+  claim result.length() == max(box.length(), view_height)
 
   // It moves no further than it has to.
-  claim result.top.value() == max(min(root.top.value(), 0), view_height - result.length())
+  claim result.top.value() == max(min(box.top.value(), 0), view_height - result.length())
 
   view = Span.of_view()
-  height = root.height()
-  if not viewport.is_as_tall_as(root, view_height) { return view }
-  if root.top.compare(view.top) > 0 { return Span { top: view.top, bottom: height } }
-  if root.bottom.compare(view.bottom) < 0 {
+  height = box.height()
+  if not viewport.is_as_tall_as(box, view_height) { return view }
+  if box.top.compare(view.top) > 0 { return Span { top: view.top, bottom: height } }
+  if box.bottom.compare(view.bottom) < 0 {
     return Span { top: view.bottom.sub(height), bottom: view.bottom }
   }
 
-  root
+  box
 }

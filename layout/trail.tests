@@ -38,6 +38,20 @@ test "sliding off the anchor backs out to the box that holds both neighbors" {
   expect trail.text == "aéé" and trail.anchor.span == span_at(-1.0, 1.0)
 }
 
+test "a run at the root's edge is held in view from inside, and others are backed out of" {
+  var trail = Trail(letters)
+  trail.move_to(0.0, 128.0)
+  expect trail.text == "aaa"
+  held = trail.start_at(span_at(0.25, 2.25)).outermost
+  expect held.depth == 3 and held.span == span_at(0.0, 2.0)
+
+  // The top of "ééé" isn't the root's, though its bottom is.
+  trail.move_to(-127.0, -125.0)
+  expect trail.text == "ééé"
+  expect trail.start_at(span_at(-1.25, 0.75)).outermost.depth == 3
+  expect trail.start_at(span_at(0.25, 2.25)).outermost.depth == 2
+}
+
 test "the view can't leave the root" {
   expect held_in_view(span_at(0.3, 0.8)) == span_at(0.0, 1.0)
   expect held_in_view(span_at(0.5, 3.5)) == span_at(0.0, 3.0)

@@ -56,6 +56,16 @@ pub spec fn fills_view(box: Extent) -> Bool {
   box.top <= 0 and box.bottom >= view_height and box.bottom - box.top >= full_width
 }
 
+pub type Side = top | bottom
+
+// Where a box that's tall enough to fill the view falls short of doing so.
+pub fn uncovered_side(span: Span) -> Side? {
+  if not is_as_tall_as(span, full_width) { return none }
+  if not at_most(span.top, 0) { return :top }
+  if not at_least(span.bottom, view_height) { return :bottom }
+  none
+}
+
 // Whether the span runs from the view's top to its bottom, or further.
 pub spec fn is_covered_by(span: Span) -> Bool {
   span.top.value() <= 0 and span.bottom.value() >= view_height
