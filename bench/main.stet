@@ -1,10 +1,11 @@
-// Times a step as the text grows: in ordinary writing, and in the worst case, a run of the
-// alphabet's first letter.
+// Times a step as the text grows: in ordinary writing, with a model that's sure of the next letter,
+// and in the worst case, along the line between two boxes.
 import steering { Frame, Input, Options, Writer }
 
 const letters: List<Text> = "abcdefghijklmnopqrstuvwxyz ".char_list().map(c => "{c}")
 
-fn even(_text: Str) -> List<F64> { List.filled(letters.size, 1.0) }
+const even = List.filled(letters.size, 1.0)
+const sure_of_a = List.filled_by(letters.size, letter => if letter == 0 { 1.0 } else { 0.0 })
 
 // Stays on the line between "m" and "n", which writes "naaaaa…".
 fn along_the_line(frame: Frame) -> Input {
@@ -12,19 +13,19 @@ fn along_the_line(frame: Frame) -> Input {
   :pointer(1.0, n?.top else panic("the line stays in view"))
 }
 
-fn report(title: Str, sizes: [Int], steer: fn(Frame) -> Input) {
+fn report(title: Str, sizes: [Int], weights: [F64], steer: fn(Frame) -> Input) {
   var writer = Writer(letters, Options { speed: 20.0 }), now = 0s
-  var frame = writer.step(:absent, now, even)
+  var frame = writer.step(:absent, now, _ => weights)
   for size in sizes {
     while frame.text.size < size {
       now += 100ms
-      frame = writer.step(steer(frame), now, even)
+      frame = writer.step(steer(frame), now, _ => weights)
     }
 
     start = Clock.monotonic()
     for _ in 0..100 {
       now += 1ms
-      frame = writer.step(steer(frame), now, even)
+      frame = writer.step(steer(frame), now, _ => weights)
     }
 
     each_step = (Clock.monotonic() - start) / 100
@@ -35,6 +36,7 @@ fn report(title: Str, sizes: [Int], steer: fn(Frame) -> Input) {
 }
 
 fn main() {
-  report("ordinary", [100, 10_000, 100_000], _ => :pointer(1.0, 0.4))
-  report("one run", [10, 100, 1000, 2000], along_the_line)
+  report("ordinary", [100, 10_000, 100_000], even, _ => :pointer(1.0, 0.4))
+  report("sure, in a corner", [100, 10_000, 100_000], sure_of_a, _ => :pointer(0.9, 0.0))
+  report("along a line", [10, 100, 1000, 2000], even, along_the_line)
 }
