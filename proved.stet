@@ -36,11 +36,20 @@ pub fn step_with_weights(
   now: Duration,
   weights: [F64],
 ) -> Frame {
-  claim if input.is_finite()
+  claim if has_finite_position(input)
       and weights.size == (old writer).letter_count()
       and weights.all(weight => weight.is_finite() and weight >= 0.0) {
     succeeds
   }
 
   writer.step(input, now, _ => weights)
+}
+
+// This isn't the step's own test of its input, so that a slip there can't excuse a refusal.
+spec fn has_finite_position(input: Input) -> Bool {
+  match input {
+    :pointer(x, y) => x.abs() < F64.infinity() and y.abs() < F64.infinity()
+    :axis(position) => position.abs() < F64.infinity()
+    :absent => true
+  }
 }

@@ -173,7 +173,8 @@ fn in_units(height: OpenHeight) -> Int {
 }
 
 fn checked_shares(weights: [F64], letter_count: Int) -> Shares {
-  claim succeeds == (weights.size == letter_count and weights.all(is_weight))
+  claim succeeds
+    == (weights.size == letter_count and weights.all(weight => 0.0 <= weight < F64.infinity()))
   claim if succeeds { result.count() == letter_count }
 
   if weights.size != letter_count {
