@@ -4,19 +4,30 @@
 SPEC.md is silent on these. Each has the answer that the package gives today.
 - **When is a letter written?** While its box is under the crosshair in the middle of the view, and
   is at least as tall as the view.
+- **May backing out of the first letter write others on the way?** It can. The view is held inside
+  the root, which slides the crosshair toward the root's middle, across any likely letter there. With
+  README.md's example weights, backing straight out of "ab" shows "a", "", "b", "bb", "b" and "".
+  The alternative is to let empty space show above or below the root.
 - **How does someone stop, without a click?** By resting the pointer on the crosshair, or by moving
-  a single axis to either end.
+  a single axis to either end. On its way there an axis slides and backs out, which can change the
+  text: a sweep of 0.3 s, soon after a letter was written, did so about one time in three. The
+  alternative is a stop that's nearer the middle, or one that comes after holding still.
 - **May the weights arrive later, as from a server?** No. They're asked for during a step, and a
   step that can't get them fails and changes nothing.
+- **May a frame leave out boxes to stay quick?** No. It has every box in view, however thin or deeply
+  nested, so the cases that README.md times can be too slow to steer by. An axis that rests at
+  exactly 0.5, with an even number of equal letters, can go in along a line for as long as it's
+  left. The alternative is a limit on a frame's boxes, which would then not fill their parents.
 
 ## Rules that must always hold
 1. The boxes inside a box fill it exactly, with no gap or overlap, in the alphabet's order.
 2. I can write any letter, however unlikely the caller thinks it is.
 3. My text is the letters of the boxes that I'm in. Backing out of a box removes its letter, and no
    other, and I can back out all the way.
-4. The view never jumps. Boxes move only as I steer them, even if the weights change or the program
-   stalls.
-5. Steering is as precise at the end of a long passage as at its start.
+4. The view never jumps. Boxes move only as I steer them, or as the root's edge holds them back,
+   even if the weights change or the program stalls.
+5. Steering is as precise at the end of a long passage as at its start, and letters that are out of
+   view cost a step no more than copying their text.
 6. A step that fails costs me neither my text nor my place.
 
 ## Other rules

@@ -62,10 +62,15 @@ Pass `Options` to `Writer`, or change `writer.options` between steps:
 
 A value outside its range panics, so check one from a user first, as with `Speed.of(number)`.
 
-With 27 letters, a step takes about 30 µs, even 100,000 letters into a passage, and each letter
-written keeps about 350 bytes. A run of the alphabet's first or last letter can cost more while it
-lasts, since it keeps every box of the run in view: 0.2 ms a step after 100 in a row, and 6 ms after
-1,000, growing with the square of the run. bench/main.stet measures the times.
+A step's time follows the number of boxes in view. With 27 even letters it's about 30 µs, even
+100,000 letters into a passage, and each letter written keeps about 350 bytes. bench/main.stet
+measures the times. These put more boxes in view:
+- **A model that's sure of the next letter** nests about 45 open boxes, each with a child for every
+  letter. That's 0.3 ms a step with 27 letters, but 25 ms if `open_height` is 0.001, and 80 ms with
+  5,000 letters. A larger `open_height` opens fewer.
+- **Going in exactly along the line between two boxes** writes a run of the alphabet's first or last
+  letter, and keeps all of its boxes in view while it lasts. That's 0.2 ms a step after 100 in a
+  row, and 6 ms after 1,000, growing with the square of the run.
 
 ## What's proved
 These hold for calls that return, with any alphabet, options and length of text. Those about `step`
@@ -84,15 +89,17 @@ From one step to the next:
   move. The first whose box isn't is removed, with those after it.
 - The boxes of the letters that stay keep their shares, whatever the weights have become, and are
   exactly where the move puts them. At the root's edges the view is held back, by no more than it
-  has to be. How far an input moves the boxes is only tested.
+  has to be. The move itself is only tested: its direction, its size, and that resting makes none.
 - Each step that succeeds records its time for the next, even if it moved nothing.
 - A step that fails leaves the Writer exactly as it was.
-- Weights are refused unless there's one for each letter, finite and not negative. A step with a
-  finite position, whose model always gives the same good weights, is never refused.
+- The check on weights passes just those with one for each letter, finite and not negative. That a
+  step fails with the check's refusal is only tested.
+- A step with a finite position, whose model always gives the same good weights, is never refused.
 
 Of the layout's whole-number coordinates, which have no size limit:
 - Every letter gets at least 1/20 of an even share of its parent, whatever the weights, less a
-  rounding error of 2^-48 of the view.
+  rounding error of 2^-48 of the view. That a frame shows its unwritten boxes at that size is only
+  tested.
 - The box whose coordinates are moved always covers the view, so they have at least 48 bits.
 
 ## What's only tested
@@ -105,6 +112,7 @@ Of the layout's whole-number coordinates, which have no size limit:
 - That the model is asked once for each box that opens, and is given that box's text.
 - That steering shows the same frames after 100,000 letters as at the start, and that backing out of
   them all retraces the way in.
+- That a step does no work for the letters that are out of view, apart from copying the text.
 - That a simulated writer can write and correct any short word by pointer or by axis, even with
   weights of zero, and can back out to an empty text. The words are in an alphabet of four letters.
 - That bad alphabets and positions are refused, and that a step ends and doesn't panic.
