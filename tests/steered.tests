@@ -6,13 +6,33 @@ pub data Move { scale: F64, shift: F64 }
 
 pub fn Move.of(self, edge: F64) -> F64 { edge * @scale + @shift }
 
-// The doublings that full speed would make in one step.
-pub fn doublings_in(time: Duration, options: Options) -> F64 {
-  if time < 0s {
-    0.0
-  } else {
-    options.speed * min(time, options.longest_step).float_seconds()
+// A step that was taken, and the time that it counted for.
+pub data Step { input: Input, time: Duration }
+
+pub fn Step.new(input: Input, gap: Duration, options: Options) -> Step {
+  Step { input, time: if gap < 0s { 0s } else { min(gap, options.longest_step) } }
+}
+
+// The doublings that full speed would make in the last of these steps.
+pub fn doublings_in_last(steps: [Step], options: Options) -> F64 {
+  last = steps[steps.size - 1]
+  var left_to_wait = 0s
+  for (low, high) in [(0.05, 0.3), (0.7, 0.95)] {
+    if not is_between(last.input, low, high) { continue }
+
+    left_to_wait = 400ms
+    for _, step in reverse steps[..steps.size - 1] {
+      if step.input is :absent { continue }
+      if not is_between(step.input, low, high) { break }
+      left_to_wait = max(left_to_wait - step.time, 0s)
+    }
   }
+
+  options.speed * max(last.time - left_to_wait, 0s).float_seconds()
+}
+
+fn is_between(input: Input, low: F64, high: F64) -> Bool {
+  input is :axis(position) and low < position < high
 }
 
 // Boxes grow around the place where a line from the crosshair along the heading meets the right

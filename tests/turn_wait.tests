@@ -44,3 +44,36 @@ test "going to the stop, or coming back from it, moves nothing and keeps the tex
   expect session.frame.text == "bana"
   expect frames.all(frame => frame == before)
 }
+
+type Hundredths = Int where 0 <= it <= 100
+type StepCount = Int where 0 <= it <= 8
+type Milliseconds = Int where 0 <= it <= 100
+type Side = upper | lower
+
+// How far into a stretch the axis is, in hundredths, or none if the tracker dropped the frame.
+type Inset = Int where 1 <= it <= 24
+type Samples = List<(Inset?, Milliseconds)> where it.size <= 12
+
+// The writer steers or stops anywhere outside a stretch, and then sweeps through that stretch.
+data Crossing { from: Hundredths, count: StepCount, side: Side, samples: Samples }
+type Crossings = List<Crossing> where it.size <= 6
+
+test "crossing a turning stretch within the wait moves no box and changes no letter" (
+  crossings: Crossings,
+) {
+  var session = after_writing_bana()
+  for crossing in crossings {
+    start = if crossing.side == :upper { 5 } else { 70 }
+    from = if start < crossing.from < start + 25 { start } else { crossing.from }
+    for _ in 0..=crossing.count { session.step(at_percent(from)) }
+
+    before = session.frame
+    var time_left = 400ms
+    for (inset, milliseconds) in crossing.samples {
+      time = min(1ms * milliseconds, time_left)
+      time_left -= time
+      session.step(inset.map(percent => at_percent(start + percent)) else :absent, time)
+      expect session.frame == before
+    }
+  }
+}

@@ -129,7 +129,9 @@ test "every position of the axis moves the boxes exactly as it should" {
   for _ in 0..10 { start.step(:pointer(1.0, 0.45)) }
   for position in -5..=205 {
     var watcher = copy start
-    watcher.step(:axis(F64(position) / 200.0))
+
+    // The fifth step is the first that's past the turn wait.
+    for _ in 0..5 { watcher.step(:axis(F64(position) / 200.0)) }
   }
 }
 

@@ -1,6 +1,6 @@
 // Drives a Writer as a caller would, and checks the rules on every frame from what it returns.
 import steering { Frame, Input, LetterBox, Options, Writer }
-import ./steered { Move, doublings_in, steered }
+import ./steered { Move, Step, doublings_in_last, steered }
 
 // Within each of these no letter begins another, so a text names just one box.
 pub type Alphabet = four | two | mixed | english
@@ -42,6 +42,7 @@ pub data Watcher {
   letters: List<Text>,
   model: Model,
   now: Duration = 0s,
+  steps: List<Step> = [],
   requests: Int = 0,
   answers: Map<Text, List<F64>> = Map(),  // The latest weights that were given for each text.
   text: Text = "",
@@ -57,6 +58,7 @@ pub fn Watcher.new(model: Model, alphabet: Alphabet = :four) -> Watcher {
 
 pub fn Watcher.step(edit self, input: Input, time: Duration = 100ms) {
   @now += time
+  @steps.push(Step(input, time, @writer.options))
   var asked = List<Text>()
   frame = @writer.step(input, @now, text => {
     @requests += 1
@@ -70,7 +72,7 @@ pub fn Watcher.step(edit self, input: Input, time: Duration = 100ms) {
   @check_nesting(boxes)
   check_text(boxes, frame.text)
   @check_requests(boxes, asked)
-  if not @boxes.is_empty() { @check_movement(boxes, input, time) }
+  if not @boxes.is_empty() { @check_movement(boxes, input) }
   (@boxes, @text) = (boxes, frame.text)
 }
 
@@ -168,10 +170,10 @@ fn is_open(boxes: [Named], text: Str) -> Bool {
 }
 
 // Every box that's in both frames has gone where it was steered, or as far as the root allows.
-fn Watcher.check_movement(self, after: [Named], input: Input, time: Duration) {
+fn Watcher.check_movement(self, after: [Named], input: Input) {
   earlier = Map.of(@boxes, named => (named.text, named.box))
   pairs = after.filter_map(named => earlier.get(named.text).map(was => (was, named.box)))
-  doublings = doublings_in(time, @writer.options)
+  doublings = doublings_in_last(@steps, @writer.options)
 
   // Only a long step can leave every box behind, and then the letters have to be counted afresh.
   if pairs.is_empty() {
