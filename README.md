@@ -40,7 +40,7 @@ view, from its top left, and the crosshair is at (0.5, 0.5).
 | Input | What it does |
 |-|-|
 | `:pointer(x, y)` | Right of the crosshair goes in, toward the box that's pointed at. Left backs out. Further is faster, and on the crosshair it stops. |
-| `:axis(position)` | From 0.3 to 0.7 goes in, aiming from the view's top to its bottom. Further out it slides up or down, then backs out, most quickly at 0.1 to 0.15 and 0.85 to 0.9. The last 0.05 at each end stops. |
+| `:axis(position)` | From 0.3 to 0.7 goes in, aiming from the view's top to its bottom. Further out, after the turn wait, it slides up or down, then backs out, most quickly at 0.1 to 0.15 and 0.85 to 0.9. The last 0.05 at each end stops. |
 | `:absent` | Nothing moves. |
 
 - **`now`** is a Duration since any starting point.
@@ -51,6 +51,18 @@ view, from its top left, and the crosshair is at (0.5, 0.5).
 - **`frame.boxes`** are in drawing order. Each runs from `top` to `bottom`, and from `left` to the
   view's right side. A letter is in **`frame.text`** while its box is under the crosshair.
 
+An axis can't jump, so on its way to a stop and back it crosses one of two **turning stretches**:
+above 0.05 and below 0.3, or above 0.7 and below 0.95. When it comes into one, from either side,
+nothing moves until it has stayed there for `turn_wait`. Then it steers anywhere in that stretch.
+- Each step in the stretch adds the time that it counts to the stay, and moves the boxes for only
+  the part that takes the stay past the wait. Time spent waiting is never made up.
+- The stay starts again from zero in the other stretch, and after a step that goes in, stops or uses
+  a pointer. Those three take effect at once.
+- A step that's `:absent`, or that fails, neither adds to the stay nor ends it.
+
+The wait only protects a quick crossing. A slower sweep still slides and backs out, and the part of
+a sweep from 0.3 to 0.7 still goes in, so it may change the text.
+
 Pass `Options` to `Writer`, or change `writer.options` between steps:
 
 | Option | Default | Range | Meaning |
@@ -59,6 +71,7 @@ Pass `Options` to `Writer`, or change `writer.options` between steps:
 | `rest_radius` | 0.04 | 0 to 0.25 | How near the crosshair a pointer stops |
 | `open_height` | 0.1 | 0.001 to 1 | How tall a box is when its children appear |
 | `longest_step` | 100ms | up to 500ms | The most time that one step counts, however late it is |
+| `turn_wait` | 400ms | 0 to 2s | How long an axis stays in a turning stretch before it steers |
 
 A value outside its range panics, so check one from a user first, as with `Speed.of(number)`.
 

@@ -8,7 +8,7 @@ pub module
 
 part frame_rules, frame_lemmas
 
-import ./controls
+import ./controls { Stay, no_stay }
 import ./layout/backing_out {
   follow, is_reached, keeps_what_is_still_written, part_after, still_written,
 }
@@ -28,6 +28,7 @@ pub type Speed = F64 where 0.0 <= it <= 20.0
 pub type RestRadius = F64 where 0.0 <= it <= 0.25
 pub type OpenHeight = F64 where 0.001 <= it <= 1.0
 pub type LongestStep = Duration where 0s < it <= 500ms
+pub type TurnWait = Duration where 0s <= it <= 2s
 
 pub data Options {
   // How many times a second the boxes double in size, when going straight in at full speed.
@@ -41,6 +42,10 @@ pub data Options {
 
   // A longer gap between steps counts as this long, so that a stall doesn't make the view jump.
   longest_step: LongestStep = 100ms,
+
+  // An axis only slides or backs out once it has stayed this long in a turning stretch, so that it
+  // can pass through one on its way to a stop, or back.
+  turn_wait: TurnWait = 400ms,
 }
 
 // A box to draw. Its edges are fractions of the view from the top left, cut off at the view's
@@ -90,6 +95,7 @@ pub type Writer {
   pub options: Options,  // These can be changed between steps.
   trail: Trail,
   last_time: Duration?,
+  stay: Stay,
 }
 
 // Boxes appear in the order of `letters`. A letter can be any text, such as "é", "\n" or "the".
@@ -108,7 +114,7 @@ pub fn Writer.new(letters: [Text], options: Options = Options {}) -> Writer fail
     seen.add(letter)
   }
 
-  Writer { options, trail: Trail(letters), last_time: none }
+  Writer { options, trail: Trail(letters), last_time: none, stay: no_stay }
 }
 
 // Steers by `input` for the time since the last step, and returns what's then in view. `now` can
@@ -153,6 +159,7 @@ pub fn Writer.step<E>(
   proof keeps_what_is_still_written(@trail.path, laid_out, known, @trail.letters)
   @trail.settle(laid_out)
   proof frame_keeps_the_rules(boxes, placed, anchor, @trail.path, @trail.letters)
+  @stay = @stay.after(input, @elapsed(now))
   @last_time = now
   Frame { text: written_text(@trail.text, boxes), boxes }
 }
@@ -161,9 +168,20 @@ internal spec fn Writer.letter_count(self) -> Int { @trail.letters.size }
 
 // Where to start laying out, once this step's steering has moved the boxes.
 fn Writer.start_after(self, input: Input, now: Duration) -> Start {
-  elapsed = (now - (@last_time else now)).clamp(0s, @options.longest_step)
-  movement = Motion(input.heading(@options.rest_radius), @options.speed * elapsed.float_seconds())
+  doublings = @options.speed * @steering_time(input, now).float_seconds()
+  movement = Motion(input.heading(@options.rest_radius), doublings)
   @trail.start_at(movement.apply(@trail.anchor.span))
+}
+
+// The time that a step counts.
+fn Writer.elapsed(self, now: Duration) -> Duration {
+  (now - (@last_time else now)).clamp(0s, @options.longest_step)
+}
+
+// The part of that time for which it moves the boxes.
+fn Writer.steering_time(self, input: Input, now: Duration) -> Duration {
+  elapsed = @elapsed(now)
+  @stay.after(input, elapsed).time_past(@options.turn_wait, elapsed)
 }
 
 fn in_units(height: OpenHeight) -> Int {

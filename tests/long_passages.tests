@@ -7,7 +7,14 @@ const letters: List<Text> = ["a", "é", "the ", "\n"]
 const passage_size = 100_000
 
 // Half a second is then ten doublings, and few boxes are open, so a long passage is soon written.
-const hurried = Options { speed: 20.0, rest_radius: 0.0, open_height: 1.0, longest_step: 500ms }
+// With no turn wait, an axis that's somewhere new at each step still slides and backs out.
+const hurried = Options {
+  speed: 20.0,
+  rest_radius: 0.0,
+  open_height: 1.0,
+  longest_step: 500ms,
+  turn_wait: 0s,
+}
 
 // These undo each other. Both keep the crosshair on one point, so a letter once written stays so
 // until it's backed out of.

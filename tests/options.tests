@@ -22,8 +22,13 @@ fn has_doubled(frame: Frame, times: F64) -> Bool {
 }
 
 test "the defaults are those in the README" {
-  expect Options {}
-    == Options { speed: 2.0, rest_radius: 0.04, open_height: 0.1, longest_step: 100ms }
+  expect Options {} == Options {
+    speed: 2.0,
+    rest_radius: 0.04,
+    open_height: 0.1,
+    longest_step: 100ms,
+    turn_wait: 400ms,
+  }
 }
 
 test "the speed is the number of doublings in a second, however slow" {

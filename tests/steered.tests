@@ -20,7 +20,7 @@ pub fn doublings_in_last(steps: [Step], options: Options) -> F64 {
   for (low, high) in [(0.05, 0.3), (0.7, 0.95)] {
     if not is_between(last.input, low, high) { continue }
 
-    left_to_wait = 400ms
+    left_to_wait = options.turn_wait
     for _, step in reverse steps[..steps.size - 1] {
       if step.input is :absent { continue }
       if not is_between(step.input, low, high) { break }
