@@ -1,5 +1,5 @@
 // An axis can't jump, so it crosses a turning stretch whenever it stops or starts again.
-import steering { Frame, Input, Options, Writer }
+import steering { Frame, Input, Options, TurnWait, Writer }
 
 type Session {
   writer: Writer,
@@ -45,6 +45,12 @@ test "going to the stop, or coming back from it, moves nothing and keeps the tex
   expect frames.all(frame => frame == before)
 }
 
+test "with no turn wait, the same sweeps take a letter away" {
+  var session = after_writing_bana(Options { turn_wait: 0s })
+  for input in each(to_the_stop, from_the_stop) { session.step(input, 20ms) }
+  expect session.frame.text == "ban"
+}
+
 type Hundredths = Int where 0 <= it <= 100
 type StepCount = Int where 0 <= it <= 8
 type Milliseconds = Int where 0 <= it <= 100
@@ -76,4 +82,174 @@ test "crossing a turning stretch within the wait moves no box and changes no let
       expect session.frame == before
     }
   }
+}
+
+fn even(_text: Str) -> List<F64> { [1.0, 1.0] }
+
+// The root is then four views tall, so there's room to back out.
+fn after_going_in() -> Session {
+  var session = Session { writer: Writer(["a", "b"]), weights_after: even }
+  for _ in 0..=10 { session.step(:axis(0.5)) }
+  session
+}
+
+const backing_out = Input.axis(0.125)
+
+fn Session.expect_still(edit self, count: Int, input: Input, time: Duration = 100ms) {
+  before = @frame
+  for _ in 0..count {
+    @step(input, time)
+    expect @frame == before
+  }
+}
+
+// With even weights, the boxes at one depth are all as tall. These depths are in view throughout,
+// and are less than two views tall, so a frame shows their whole height.
+fn Session.expect_doublings(edit self, doublings: F64, input: Input, time: Duration = 100ms) {
+  before = @frame
+  @step(input, time)
+  for depth in 2..=5 {
+    expect ((height_at(@frame, depth) / height_at(before, depth)).log2() - doublings).abs() < 1e-9
+  }
+}
+
+fn height_at(frame: Frame, depth: Int) -> F64 {
+  box = frame.boxes.first_where(box => box.depth == depth) else panic("boxes are open that deep")
+  2.0 * (1.0 - box.left)
+}
+
+test "an axis steers once it has stayed for the wait" {
+  var session = after_going_in()
+  session.expect_still(4, backing_out)
+  session.expect_doublings(-0.2, backing_out)
+  session.expect_doublings(-0.2, backing_out)
+}
+
+test "the step that ends the wait moves for only the rest of its time" {
+  var session = after_going_in()
+  session.expect_still(6, backing_out, 60ms)
+  session.expect_doublings(-0.04, backing_out, 60ms)
+  session.expect_doublings(-0.12, backing_out, 60ms)
+}
+
+test "the wait starts again in the other stretch" {
+  var session = after_going_in()
+  session.expect_still(3, backing_out)
+  session.expect_still(4, :axis(0.875))
+  session.expect_doublings(-0.2, :axis(0.875))
+}
+
+test "a stay goes on anywhere in its stretch" {
+  var session = after_going_in()
+  for position in [0.29, 0.06, 0.225, 0.15] { session.expect_still(1, :axis(position)) }
+  session.expect_doublings(-0.2, backing_out)
+  session.expect_doublings(-0.1, :axis(0.075))
+}
+
+test "absent input neither adds to the stay nor ends it" {
+  var session = after_going_in()
+  session.expect_still(3, backing_out)
+  session.expect_still(10, :absent)
+  session.expect_still(1, backing_out)
+  session.expect_doublings(-0.2, backing_out)
+}
+
+test "a stop or a pointer ends the stay" {
+  var session = after_going_in()
+  input = each(backing_out, Input.axis(0.875))
+  session.expect_still(3, input)
+  session.expect_still(
+    1,
+    each(Input.axis(each(-3.0, 0.0, 0.05, 0.95, 1.0, 3.0)), Input.pointer(0.5, 0.5)),
+  )
+  session.expect_still(4, input)
+  session.expect_doublings(-0.2, input)
+}
+
+test "going in starts at once, right from a stretch's edge, and ends the stay" {
+  var session = after_going_in()
+  (input, edge) = each((backing_out, 0.3), (Input.axis(0.875), 0.7))
+  session.expect_still(3, input)
+  session.expect_doublings(0.2, :axis(edge))
+  session.expect_still(4, input)
+  session.expect_doublings(-0.2, input)
+}
+
+test "a late step adds only the longest step to the stay" {
+  var session = after_going_in()
+  session.expect_still(1, backing_out, 5s)
+  session.expect_still(3, backing_out)
+  session.expect_doublings(-0.2, backing_out)
+}
+
+test "a step that's earlier than the last adds nothing to the stay" {
+  var session = after_going_in()
+  session.expect_still(3, backing_out)
+  session.expect_still(1, backing_out, -1h)
+  session.expect_still(1, backing_out)
+  session.expect_doublings(-0.2, backing_out)
+}
+
+test "the first step adds nothing to the stay" {
+  var session = Session { writer: Writer(["a", "b"]), weights_after: even }
+
+  // This is the part of the stretch that still goes in, since the root can't be backed out of.
+  input = Input.axis(0.2625)
+  session.step(input, 9h)
+  session.expect_still(4, input)
+  before = session.frame
+  session.step(input)
+  expect session.frame != before
+}
+
+test "a position that isn't finite leaves the stay as it was" {
+  var session = after_going_in()
+  session.expect_still(3, backing_out)
+  bad = each(F64.nan(), F64.infinity())
+  expect session.step(:axis(bad), 50ms) fails :input_not_finite
+  session.expect_still(1, backing_out, 50ms)
+  session.expect_doublings(-0.2, backing_out)
+}
+
+test "a step whose weights are refused leaves the stay as it was" {
+  var session = after_going_in()
+  session.expect_still(3, backing_out)
+
+  // More boxes then open, so the step asks for weights even if it moves nothing.
+  session.writer.options.open_height = 0.01
+  input = each(backing_out, Input.axis(0.875), Input.axis(0.5), Input.pointer(0.5, 0.5))
+  expect session.writer.step(input, session.now + 50ms, _ => []) fails :wrong_weight_count(2, 0)
+  session.writer.options = Options {}
+
+  session.expect_still(1, backing_out)
+  session.expect_doublings(-0.2, backing_out)
+}
+
+test "a wait that's shortened counts from the start of the stay" {
+  var session = after_going_in()
+  session.expect_still(2, backing_out)
+  session.writer.options.turn_wait = 250ms
+  session.expect_doublings(-0.1, backing_out)
+  session.expect_doublings(0.2, :axis(0.3))
+}
+
+test "time that was spent waiting isn't made up when the wait is taken away" {
+  var session = after_going_in()
+  session.expect_still(4, backing_out)
+  session.writer.options.turn_wait = 0s
+  session.expect_doublings(-0.2, backing_out)
+}
+
+test "a wait that's lengthened holds an axis that was already steering" {
+  var session = after_going_in()
+  session.expect_still(4, backing_out)
+  session.expect_doublings(-0.2, backing_out)
+  session.writer.options.turn_wait = 2s
+  session.expect_still(15, backing_out)
+  session.expect_doublings(-0.2, backing_out)
+}
+
+test "a turn wait is from 0 to 2s" {
+  expect TurnWait.of(each(0s, 2s)) is not none
+  expect TurnWait.of(each(-1us, 2s + 1us)) is none
 }
