@@ -1,6 +1,7 @@
 // Writes chosen passages as a person would, by looking at the boxes and steering.
 import random
 import steering { Input }
+import ./steered { doublings_in_last }
 import ./watcher { Model, Watcher }
 
 type Device = pointer | axis
@@ -31,11 +32,17 @@ fn steer(watcher: Watcher, goal: Str, device: Device) -> Input {
   if device == :pointer { :pointer(0.9, middle) } else { :axis(0.25 + 0.5 * middle) }
 }
 
+// Holds an input through any turn wait, to the first step that it steers.
+fn hold(edit watcher: Watcher, input: Input) {
+  watcher.step(input)
+  while doublings_in_last(watcher.steps, watcher.writer.options) == 0.0 { watcher.step(input) }
+}
+
 // Steers until the text begins with `goal`. A very likely letter may have slipped in after it.
 fn write(edit watcher: Watcher, goal: Str, device: Device) {
   for _ in 0..100 + 20 * (watcher.text.size + goal.size) {
     if watcher.text.starts_with(goal) { break }
-    watcher.step(steer(watcher, goal, device))
+    hold(edit watcher, steer(watcher, goal, device))
   }
 
   expect watcher.text.starts_with(goal)
@@ -62,6 +69,12 @@ test "any word can be written, and then corrected to any other" (
   var watcher = Watcher(model)
   write(edit watcher, spelled(mistake), device)
   write(edit watcher, spelled(correction), device)
+}
+
+test "a correction that keeps swapping one turning stretch for the other gets there" {
+  var watcher = Watcher(:certain)
+  write(edit watcher, "baaa", :axis)
+  write(edit watcher, "d", :axis)
 }
 
 test "letters whose weight is zero can be written" {
