@@ -1,6 +1,6 @@
 // Writes chosen passages as a person would, by looking at the boxes and steering.
 import random
-import steering { Input }
+import steering { Input, TurnWait }
 import ./steered { doublings_in_last }
 import ./watcher { Model, Watcher }
 
@@ -75,6 +75,22 @@ test "a correction that keeps swapping one turning stretch for the other gets th
   var watcher = Watcher(:certain)
   write(edit watcher, "baaa", :axis)
   write(edit watcher, "d", :axis)
+}
+
+test "with any turn wait, an axis alone writes any word, corrects it and backs out all the way" (
+  model: Model,
+  turn_wait: TurnWait,
+  mistake: Word,
+  correction: Word,
+) {
+  var watcher = Watcher(model)
+  watcher.writer.options.turn_wait = turn_wait
+  write(edit watcher, spelled(mistake), :axis)
+  write(edit watcher, spelled(correction), :axis)
+
+  // The one extra step is the one that ends the wait, which may steer for only part of its time.
+  for _ in 0..=13 * (watcher.text.size + 1) { hold(edit watcher, :axis(0.875)) }
+  expect watcher.text == "" and watcher.boxes[0].box.left == 0.5
 }
 
 test "letters whose weight is zero can be written" {

@@ -59,6 +59,13 @@ table Patience | longest_step: Duration {
   long         | 500ms
 }
 
+table Wait | turn_wait: Duration {
+  off      | 0s
+  short    | 25ms
+  usual    | 400ms
+  longest  | 2s
+}
+
 table Gap  | time: Duration {
   smooth   | 16ms
   slow     | 90ms
@@ -72,6 +79,7 @@ data Leg {
   hand: Hand,
   detail: Detail,
   patience: Patience,
+  wait: Wait,
   control: Control,
   gaps: Gaps,
 }
@@ -85,6 +93,7 @@ fn travel(edit watcher: Watcher, leg: Leg) {
     rest_radius: leg.hand.rest_radius,
     open_height: leg.detail.open_height,
     longest_step: leg.patience.longest_step,
+    turn_wait: leg.wait.turn_wait,
   }
 
   for gap in leg.gaps { watcher.step(input_of(leg.control), gap.time) }
@@ -118,9 +127,25 @@ test "the rules hold on long journeys with each alphabet and model" {
       hand: Hand.all[rng.below(3)],
       detail: Detail.all[rng.below(4)],
       patience: Patience.all[rng.below(3)],
+      wait: Wait.all[rng.below(4)],
       control: controls[rng.below(4)],
       gaps: List.filled_by(4, _ => Gap.all[rng.below(5)]),
     })
+  }
+}
+
+// Other journeys seldom have two legs running in one stretch.
+test "the rules hold for an axis that lingers, as the wait changes and frames are dropped" {
+  model = each(Model.all)
+  var watcher = Watcher(model), rng = random.new(u64(Int(model))), position = 50
+  for _ in 0..600 {
+    if rng.below(8) == 0 {
+      watcher.writer.options.turn_wait = Wait.all[rng.below(4)].turn_wait
+    }
+
+    position = if rng.below(6) == 0 { rng.below(101) } else { position + rng.below(7) - 3 }
+    input: Input = if rng.below(6) == 0 { :absent } else { :axis(F64(position) / 100.0) }
+    watcher.step(input, Gap.all[rng.below(5)].time)
   }
 }
 
