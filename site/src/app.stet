@@ -37,7 +37,8 @@ view Page() {
     <h1>"Writing by steering"</h1>
     <p>
       if @is_single_axis {
-        "Only height counts. Near the middle steers forward, further out backs up, and the ends stop."
+        "Only height counts. Near the middle steers forward, further out backs up, and the ends stop. "
+        "Sliding and backing up begin after a short wait, so move to an end quickly to rest."
       } else {
         "Point at the letters that you want. Go left to back out, and rest in the circle to stop."
       }

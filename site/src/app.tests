@@ -7,6 +7,13 @@ test "the page opens with letters to steer toward, and no text" with test_tabs {
   expect tab.texts(role(:status)) == [""]
 }
 
+test "the help for a single axis mentions the wait" with test_tabs {
+  tab = open_tab("/")
+  expect not tab.has_text(css("p"), "wait")
+  tab.click("Use a single axis")
+  expect tab.has_text(css("p"), "the ends stop. Sliding and backing up begin after a short wait")
+}
+
 test "the circle that's drawn is the middle of the view, whatever the page's size" {
   event = PointerEvent { x: 200.0, y: 140.0, width: 432.0, height: 280.0 }
   expect input_at(event, false) is :pointer(x, y) and (x - 0.5).abs() < 1e-9 and y == 0.5
