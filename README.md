@@ -104,10 +104,16 @@ From one step to the next:
   exactly where the move puts them. At the root's edges the view is held back, by no more than it
   has to be. The move itself is only tested: its direction, its size, and that resting makes none.
 - Each step that succeeds records its time for the next, even if it moved nothing.
-- A step that fails leaves the Writer exactly as it was.
+- A step that fails leaves the Writer exactly as it was, and that includes its stay.
 - The check on weights passes just those with one for each letter, finite and not negative. That a
   step fails with the check's refusal is only tested.
 - A step with a finite position, whose model always gives the same good weights, is never refused.
+
+Of the time that a step steers for:
+- It's never more than the time since the last step, or than `longest_step`.
+- It's zero while an axis that came from going in, a stop or a pointer has been in the turning
+  stretches for no longer than `turn_wait`. That no box then moves is only tested.
+- The wait takes none of it from a pointer, from going in, or from any axis if `turn_wait` is 0.
 
 Of the layout's whole-number coordinates, which have no size limit:
 - Every letter gets at least 1/20 of an even share of its parent, whatever the weights, less a
@@ -127,7 +133,10 @@ Of the layout's whole-number coordinates, which have no size limit:
   them all retraces the way in.
 - That a step does no work for the letters that are out of view, apart from copying the text.
 - That a simulated writer can write and correct any short word by pointer or by axis, even with
-  weights of zero, and can back out to an empty text. The words are in an alphabet of four letters.
+  weights of zero and any turn wait, and can back out to an empty text. The words are in an alphabet
+  of four letters.
+- That an axis which stays in a stretch steers as soon as the wait is over, that the other stretch
+  starts a new wait, and that a crossing within the wait leaves the frame exactly as it was.
 - That bad alphabets and positions are refused, and that a step ends and doesn't panic.
 
 tests/watcher.tests checks the first four on every frame of generated journeys, with alphabets of 2

@@ -82,11 +82,13 @@ fn Input.stretch(self) -> Stretch? {
 }
 
 // The turning stretch that the axis is in, if any, and how long it has been there.
-pub type Stay { stretch: Stretch?, time: Duration }
+pub type Stay { stretch: Stretch?, pub readonly time: Duration } where time >= 0s
 
 pub const no_stay = Stay { stretch: none, time: 0s }
 
 internal fn Stay.after(self, input: Input, elapsed: Duration) -> Stay {
+  require elapsed >= 0s
+
   // A tracker may drop frames.
   if input is :absent { return self }
 

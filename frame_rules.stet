@@ -1,4 +1,4 @@
-// The words in which `Writer.step` states its claims about a frame.
+// The words in which `Writer.step` states its claims about a frame, and about the turn wait.
 part of steering
 
 // Rule 1: the boxes inside a box fill it exactly, in the alphabet's order.
@@ -101,4 +101,15 @@ spec fn are_placed_along(boxes: [LetterBox], path: [Level], outermost: Placed) -
 spec fn shows(box: LetterBox, extent: Extent) -> Bool {
   box.top == fraction(extent.top, view_height)
     and box.bottom == fraction(extent.bottom, view_height)
+}
+
+// Whether the input is an axis that's between going in and stopping.
+spec fn is_turning(input: Input) -> Bool {
+  input is :axis(position) and 0.05 < position < 0.95 and not (0.3 <= position <= 0.7)
+}
+
+// Rule 7: a stay is no longer than the steps that have been turning since the last that wasn't.
+spec fn is_stay_after(before: Stay, after: Stay, input: Input, elapsed: Duration) -> Bool {
+  if input is :absent { return after == before }
+  if is_turning(input) { after.time <= before.time + elapsed } else { after.time == 0s }
 }

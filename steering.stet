@@ -134,6 +134,9 @@ pub fn Writer.step<E>(
 
   // The next step counts its time from this one, even if this one moved nothing.
   claim if succeeds { @last_time == now }
+  claim if succeeds {
+    is_stay_after(old @stay, @stay, input, (old self).elapsed(now))
+  }
 
   claim if succeeds { fill_their_parents(result.boxes, @trail.letters) }
   claim if succeeds { are_written_under_the_crosshair(result.boxes) }
@@ -175,11 +178,23 @@ fn Writer.start_after(self, input: Input, now: Duration) -> Start {
 
 // The time that a step counts.
 fn Writer.elapsed(self, now: Duration) -> Duration {
+  claim 0s <= result <= @options.longest_step
+  claim result <= if @last_time is some(last) and last < now { now - last } else { 0s }
+
   (now - (@last_time else now)).clamp(0s, @options.longest_step)
 }
 
 // The part of that time for which it moves the boxes.
 fn Writer.steering_time(self, input: Input, now: Duration) -> Duration {
+  // Time that was spent waiting is never made up.
+  claim 0s <= result <= @elapsed(now)
+
+  // The wait holds an axis that's crossing, and no other input. One that's absent heads nowhere.
+  claim if is_turning(input) and @stay.time + @elapsed(now) <= @options.turn_wait { result == 0s }
+  claim if input is not :absent and (not is_turning(input) or @options.turn_wait == 0s) {
+    result == @elapsed(now)
+  }
+
   elapsed = @elapsed(now)
   @stay.after(input, elapsed).time_past(@options.turn_wait, elapsed)
 }
