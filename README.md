@@ -51,6 +51,10 @@ view, from its top left, and the crosshair is at (0.5, 0.5).
 - **`frame.boxes`** are in drawing order. Each runs from `top` to `bottom`, and from `left` to the
   view's right side. A letter is in **`frame.text`** while its box is under the crosshair.
 
+No empty space shows beyond the root, the box that holds the first letters. Backing out near its
+edge therefore slides the view, and may briefly write other letters. With the weights above, backing
+straight out of "ab" can show "a", "", "b", "bb", "b" and "".
+
 An axis can't jump, so on its way to a stop and back it crosses one of two **turning stretches**:
 above 0.05 and below 0.3, or above 0.7 and below 0.95. When it comes into one, from either side,
 nothing moves until it has stayed there for `turn_wait`. Then it steers anywhere in that stretch.
