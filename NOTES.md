@@ -6,14 +6,18 @@ None.
 ## Rules that must always hold
 1. The boxes inside a box fill it exactly, with no gap or overlap, in the alphabet's order.
 2. I can write any letter, however unlikely the caller thinks it is, even with an axis alone.
-3. My text is the letters of the boxes that I'm in. Backing out of a box removes its letter, and no
-   other, and I can back out all the way, even with an axis alone.
+3. My text is the letters of the boxes that I'm in, since the last message that I finished. Backing
+   out of a box removes its letter, and no other, and I can back out of all of my text, even with an
+   axis alone.
 4. The view never jumps. Boxes move only as I steer them, or as the root's edge holds them back,
-   even if the weights change, the program stalls or a turn wait ends.
+   even if the weights change, the program stalls, a turn wait ends or a message is finished.
 5. Steering is as precise at the end of a long passage as at its start, and letters that are out of
-   view cost a step no more than copying their text.
-6. A step that fails leaves my text, my place and my wait as they were.
+   view cost a step no more than copying their text. Finished messages cost no time or memory.
+6. A step that fails leaves my text, my place and my wait as they were, and finishes nothing.
 7. If I cross a turning stretch within the wait, that crossing moves no box and changes no letter.
+8. Each message that I finish is delivered exactly once, in order, with just the letters that I
+   wrote. Nothing that I do afterward changes it or brings it back.
+9. Nothing is delivered while I'm resting or backing out.
 
 ## Other rules
 - Writing starts with no text, and with the root box just as tall as the view. The view can't zoom
@@ -37,3 +41,10 @@ None.
 - When two boxes meet exactly on the crosshair, the lower one is written.
 - A frame has every box in view, however thin or deeply nested, with no limit on their number. It
   leaves out the boxes around one that fills the whole view, since that one hides them.
+- Endings are letters of the alphabet, and at least one letter isn't an ending. Naming one twice is
+  the same as once. The same characters inside another letter end nothing.
+- A box's weights are asked for with the text after the last ending that leads to it, finished or not.
+- A step that makes the boxes grow, however little, finishes a message for each ending whose box then
+  fills the view, even if it already did. Until then an ending is a letter of the text like any other.
+- The last finished ending's box becomes the root in that same frame. It then has no letter, and so
+  doesn't say that it's an ending. The view is held at its edges from the next step on.
