@@ -1,7 +1,7 @@
 // Carries what's known of a scene over to the frame that describes it.
 part of steering
 
-spec fn describes(box: LetterBox, placed: Placed, letters: [Text]) -> Bool {
+spec fn describes(box: LetterBox, placed: Placed, letters: [Letter]) -> Bool {
   is_labeled(box, letters)
     and (box.letter_index else -1) == placed.letter()
     and box.depth == placed.depth
@@ -10,7 +10,7 @@ spec fn describes(box: LetterBox, placed: Placed, letters: [Text]) -> Bool {
     and box.is_written == (box.top <= 0.5 < box.bottom and box.left <= 0.5)
 }
 
-spec fn describe_all(boxes: [LetterBox], placed: [Placed], letters: [Text]) -> Bool {
+spec fn describe_all(boxes: [LetterBox], placed: [Placed], letters: [Letter]) -> Bool {
   boxes.size == placed.size and every i in 0..boxes.size { describes(boxes[i], placed[i], letters) }
 }
 
@@ -19,7 +19,7 @@ proof fn frame_keeps_the_rules(
   placed: [Placed],
   anchor: Int,
   path: [Level],
-  letters: [Text],
+  letters: [Letter],
 ) {
   require 0 <= anchor < placed.size, describe_all(boxes, placed[anchor..], letters)
   require is_tiled(placed, letters.size), tiling.holds_up_to(placed, anchor, placed.size)
@@ -42,14 +42,19 @@ proof fn frame_keeps_the_rules(
 }
 
 // Whether the written boxes inside the first one spell the path from this depth on.
-spec fn is_spelled_after(depth: Size, boxes: [LetterBox], path: [Level], letters: [Text]) -> Bool {
+spec fn is_spelled_after(
+  depth: Size,
+  boxes: [LetterBox],
+  path: [Level],
+  letters: [Letter],
+) -> Bool {
   depth <= path.size
     and boxes.size > 0
     and spelled(path, letters)
       == spelled(path[..depth], letters) + letters_of(only_written(boxes[1..]))
 }
 
-proof fn frame_is_tiled(boxes: [LetterBox], placed: [Placed], letters: [Text]) {
+proof fn frame_is_tiled(boxes: [LetterBox], placed: [Placed], letters: [Letter]) {
   require describe_all(boxes, placed, letters), is_tiled(placed, letters.size)
   require placed.size > 0, placed[0].top() <= 0
   claim fill_their_parents(boxes, letters)
@@ -71,7 +76,7 @@ spec fn letters_of(boxes: [LetterBox]) -> [u8] {
 
 spec fn only_written(boxes: [LetterBox]) -> [LetterBox] { boxes.filter(box => box.is_written) }
 
-proof fn written_are_described(boxes: [LetterBox], placed: [Placed], letters: [Text]) {
+proof fn written_are_described(boxes: [LetterBox], placed: [Placed], letters: [Letter]) {
   require describe_all(boxes, placed, letters)
   claim describe_all(only_written(boxes), written_of(placed), letters)
   decreases boxes.size
@@ -86,7 +91,7 @@ proof fn frame_spells_the_path(
   boxes: [LetterBox],
   placed: [Placed],
   path: [Level],
-  letters: [Text],
+  letters: [Letter],
 ) {
   require describe_all(boxes, placed, letters), placed.size > 0, placed[0].is_written()
   require ends_path(written_of(placed), path, letters)
@@ -101,7 +106,7 @@ proof fn frame_spells_the_path(
   letters_end_the_text(inner, path, letters)
 }
 
-proof fn letters_end_the_text(boxes: [LetterBox], path: [Level], letters: [Text]) {
+proof fn letters_end_the_text(boxes: [LetterBox], path: [Level], letters: [Letter]) {
   spec depth = path.size - boxes.size
 
   require depth >= 0,
@@ -123,7 +128,7 @@ proof fn frame_is_placed(
   placed: [Placed],
   outermost: Placed,
   path: [Level],
-  letters: [Text],
+  letters: [Letter],
 ) {
   require describe_all(boxes, placed, letters)
   require every box in written_of(placed) { is_reached(box, outermost, path) }

@@ -5,7 +5,7 @@ part of steering
 //
 // A first child begins where its parent does, and each box ends where the next one that's outside
 // it begins. A last child and its parent have the same next box, so they end together.
-spec fn fill_their_parents(boxes: [LetterBox], letters: [Text]) -> Bool {
+spec fn fill_their_parents(boxes: [LetterBox], letters: [Letter]) -> Bool {
   boxes.size > 0
     and boxes[0].top == 0.0
     and holds_up_to(boxes, 0, boxes.size)
@@ -32,9 +32,11 @@ spec fn holds_up_to(boxes: [LetterBox], outer: Int, end: Int) -> Bool {
   every i in outer + 1..end { boxes[i].depth > boxes[outer].depth }
 }
 
-spec fn is_labeled(box: LetterBox, letters: [Text]) -> Bool {
-  index = box.letter_index else return box.letter.size == 0
-  0 <= index < letters.size and box.letter == letters[index]
+spec fn is_labeled(box: LetterBox, letters: [Letter]) -> Bool {
+  index = box.letter_index else return box.letter.size == 0 and not box.is_ending
+  0 <= index < letters.size
+    and box.letter == letters[index].text
+    and box.is_ending == letters[index].is_ending
 }
 
 // Only the top of the view can hide a box's first letters.

@@ -12,6 +12,7 @@ import ./controls { Stay, no_stay }
 import ./layout/backing_out {
   follow, is_reached, keeps_what_is_still_written, part_after, still_written,
 }
+import ./layout/letter { Letter }
 import ./layout/motion { Motion }
 import ./layout/path { ends_path, spelled }
 import ./layout/scene { Placed, Scene }
@@ -58,6 +59,7 @@ pub data LetterBox {
   bottom: F64,
   left: F64,
   is_written: Bool,
+  is_ending: Bool = false,  // Whether its letter is an ending.
 }
 
 // The boxes are in the order to draw them: each before its children, and those from the top down.
@@ -71,6 +73,17 @@ AlphabetError is Shown {
       :too_few_letters => "an alphabet needs at least two letters"
       :empty_letter(index) => "the letter at index {index} is empty"
       :repeated_letter(letter) => "the letter \"{letter}\" is in the alphabet twice"
+    }
+  }
+}
+
+pub type EndingsError = not_in_alphabet(Text) | only_endings
+
+EndingsError is Shown {
+  fn text(self) -> Text {
+    match self {
+      :not_in_alphabet(ending) => "the ending \"{ending}\" isn't in the alphabet"
+      :only_endings => "an alphabet needs a letter that isn't an ending"
     }
   }
 }
@@ -100,10 +113,41 @@ pub type Writer {
 
 // Boxes appear in the order of `letters`. A letter can be any text, such as "é", "\n" or "the".
 pub fn Writer.new(letters: [Text], options: Options = Options {}) -> Writer fails AlphabetError {
-  claim if succeeds {
-    result.trail.letters == letters and result.trail.path.is_empty()
+  claim if succeeds { result.starts_with(letters, []) }
+
+  Writer { options, trail: Trail(checked_alphabet(letters)), last_time: none, stay: no_stay }
+}
+
+// Makes a writer whose messages are finished by steering into one of `endings`, which are some of
+// the letters. What each one means is up to the caller.
+pub fn Writer.with_endings(
+  letters: [Text],
+  endings: [Text],
+  options: Options = Options {},
+) -> Writer fails AlphabetError | EndingsError {
+  claim if succeeds { result.starts_with(letters, endings) }
+
+  var alphabet = checked_alphabet(letters)
+  (all_letters, all_endings) = (Set.of(letters), Set.of(endings))
+  if endings.first_where(ending => not all_letters.has(ending)) is some(ending) {
+    fail EndingsError.not_in_alphabet(ending)
   }
 
+  for edit letter in alphabet { letter.is_ending = all_endings.has(letter.text) }
+  if alphabet.all(letter => letter.is_ending) { fail EndingsError.only_endings }
+
+  Writer { options, trail: Trail(alphabet), last_time: none, stay: no_stay }
+}
+
+spec fn Writer.starts_with(self, letters: [Text], endings: [Text]) -> Bool {
+  @trail.path.is_empty()
+    and @trail.letters.size == letters.size
+    and every i, letter in @trail.letters {
+      letter.text == letters[i] and letter.is_ending == endings.has(letters[i])
+    }
+}
+
+fn checked_alphabet(letters: [Text]) -> List<Letter> fails AlphabetError {
   // A lone letter would fill its parent, and so be written without end.
   if letters.size < 2 { fail :too_few_letters }
 
@@ -114,7 +158,7 @@ pub fn Writer.new(letters: [Text], options: Options = Options {}) -> Writer fail
     seen.add(letter)
   }
 
-  Writer { options, trail: Trail(letters), last_time: none, stay: no_stay }
+  letters.map(text => Letter { text })
 }
 
 // Steers by `input` for the time since the last step, and returns what's then in view. `now` can
@@ -221,20 +265,21 @@ fn checked_shares(weights: [F64], letter_count: Int) -> Shares {
   Shares(weights)
 }
 
-fn describe(box: Placed, letters: [Text]) -> LetterBox {
+fn describe(box: Placed, letters: [Letter]) -> LetterBox {
   claim describes(result, box, letters)
 
   letter_index: Int? = if box.place is :inside(_, letter) { letter } else { none }
   outline = viewport.outline(box.span)
 
   LetterBox {
-    letter: if letter_index is some(index) { letters[index] } else { "" },
+    letter: if letter_index is some(index) { letters[index].text } else { "" },
     letter_index,
     depth: box.depth,
     top: outline.top,
     bottom: outline.bottom,
     left: outline.left,
     is_written: viewport.is_written(box.span),
+    is_ending: letter_index is some(index) and letters[index].is_ending,
   }
 }
 

@@ -1,4 +1,5 @@
 // Which of the written letters outlast a move, and where their boxes end up.
+import ./letter { Letter }
 import ./path { are_kept_in, is_linked, is_on, levels_along, one_more_letter }
 import ./scene { Opening, Openings, Place, Placed, Scene }
 import ./shares { Shares }
@@ -41,7 +42,7 @@ pub proof fn keeps_what_is_still_written(
   path: [Level],
   scene: Scene,
   known: Openings,
-  letters: [Text],
+  letters: [Letter],
 ) {
   spec (way, openings) = (written_of(scene.boxes), scene.openings)
 
@@ -66,7 +67,7 @@ proof fn paths_part(
   way: [Placed],
   known: Openings,
   openings: Openings,
-  letters: [Text],
+  letters: [Letter],
   at: Int,
 ) {
   require is_way_in(way, openings.by_place, letters), openings.agrees_with(known)
@@ -111,7 +112,7 @@ proof fn only_one_child_is_written(box: Extent, shares: Shares, letter: Int, oth
 pub proof fn way_is_followed(
   way: [Placed],
   open: Map<Place, Opening>,
-  letters: [Text],
+  letters: [Letter],
   from: Int,
   to: Int,
 ) {

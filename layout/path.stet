@@ -1,14 +1,15 @@
 // The path from the root to the innermost written box, and the text that it spells.
+import ./letter { Letter }
 import ./scene { Opening, Openings, Place, Placed }
 import ./tiling { are_filling_first }
 import ./trail { Level }
 import ./viewport { fills_view }
 import ./written { is_chain, written_of }
 
-pub spec fn spelled(path: [Level], letters: [Text]) -> [u8] {
+pub spec fn spelled(path: [Level], letters: [Letter]) -> [u8] {
   last = path.last() else return []
   spelled(path[..path.size - 1], letters)
-    + if last.letter < letters.size { letters[last.letter].bytes } else { [] }
+    + if last.letter < letters.size { letters[last.letter].text.bytes } else { [] }
 }
 
 // The place of the box that the first `depth` levels lead to.
@@ -19,7 +20,7 @@ pub spec fn place_at(path: [Level], depth: Int) -> Place {
 }
 
 // Whether each level is in the box that those before it lead to.
-pub spec fn is_linked(path: [Level], letters: [Text], next_id: Int) -> Bool {
+pub spec fn is_linked(path: [Level], letters: [Letter], next_id: Int) -> Bool {
   every depth, level in path {
     level.place == place_at(path, depth)
       and level.text_size == spelled(path[..depth], letters).size
@@ -28,14 +29,14 @@ pub spec fn is_linked(path: [Level], letters: [Text], next_id: Int) -> Bool {
 }
 
 // Whether this is the box that the path leads to at its depth.
-pub spec fn is_on(box: Placed, path: [Level], letters: [Text]) -> Bool {
+pub spec fn is_on(box: Placed, path: [Level], letters: [Letter]) -> Bool {
   box.depth <= path.size
     and box.place == place_at(path, box.depth)
     and box.text_size == spelled(path[..box.depth], letters).size
 }
 
 // Whether these are the boxes at the path's last few depths.
-pub spec fn ends_path(way: [Placed], path: [Level], letters: [Text]) -> Bool {
+pub spec fn ends_path(way: [Placed], path: [Level], letters: [Letter]) -> Bool {
   every i, box in way {
     box.depth == path.size + 1 - way.size + i and is_on(box, path, letters)
   }
@@ -46,7 +47,7 @@ pub spec fn are_kept_in(levels: [Level], open: Map<Place, Opening>) -> Bool {
 }
 
 // The levels that lead from the first of these boxes to the last.
-pub spec fn levels_along(way: [Placed], open: Map<Place, Opening>, letters: [Text]) -> [Level] {
+pub spec fn levels_along(way: [Placed], open: Map<Place, Opening>, letters: [Letter]) -> [Level] {
   opaque
 
   require way.size > 0, is_chain(way, open, letters)
@@ -86,7 +87,7 @@ pub proof fn path_goes_on(
   earlier_id: Int,
   way: [Placed],
   openings: Openings,
-  letters: [Text],
+  letters: [Letter],
 ) {
   require way.size > 0, is_chain(way, openings.by_place, letters), openings.is_sound(letters.size)
   require is_linked(earlier, letters, earlier_id), earlier_id <= openings.next_id
@@ -104,13 +105,13 @@ pub proof fn path_goes_on(
   }
 }
 
-pub proof fn one_more_letter(path: [Level], depth: Int, letters: [Text]) {
+pub proof fn one_more_letter(path: [Level], depth: Int, letters: [Letter]) {
   require 0 <= depth < path.size, path[depth].letter < letters.size
   claim spelled(path[..depth + 1], letters)
-    == spelled(path[..depth], letters) + letters[path[depth].letter].bytes
+    == spelled(path[..depth], letters) + letters[path[depth].letter].text.bytes
 }
 
-pub proof fn text_begins_with_its_start(path: [Level], depth: Int, letters: [Text]) {
+pub proof fn text_begins_with_its_start(path: [Level], depth: Int, letters: [Letter]) {
   require 0 <= depth <= path.size
   claim spelled(path[..depth], letters).is_prefix_of(spelled(path, letters))
   decreases path.size
@@ -121,7 +122,7 @@ pub proof fn text_begins_with_its_start(path: [Level], depth: Int, letters: [Tex
 }
 
 // A box is opened after its parent, so ids grow along a path, and no two levels share a place.
-pub proof fn places_differ(path: [Level], letters: [Text], next_id: Int, outer: Int, inner: Int) {
+pub proof fn places_differ(path: [Level], letters: [Letter], next_id: Int, outer: Int, inner: Int) {
   require is_linked(path, letters, next_id), 0 <= outer < inner < path.size
   claim path[outer].place.parent_id() < path[inner].place.parent_id()
   decreases inner

@@ -1,4 +1,5 @@
 // Lays out the boxes that are in view, and opens those that have grown large enough.
+import ./letter { Letter }
 import ./shares { Shares }
 import ./span { Span, cuts_are_in_order, view_height }
 import ./tiling {
@@ -62,7 +63,7 @@ pub fn lay_out<E>(
   take outermost: Placed,
   take text: Text,
   known: Openings,
-  letters: [Text],
+  letters: [Letter],
   open_height: Int,
   shares_after: fn(Str) -> Shares fails E,
 ) -> Scene fails E {
@@ -137,10 +138,10 @@ pub fn lay_out<E>(
 }
 
 // Turns `text`, which has to begin with the text of the box's parent, into the box's own.
-pub fn spell(edit text: Text, box: Placed, letters: [Text]) {
+pub fn spell(edit text: Text, box: Placed, letters: [Letter]) {
   :inside(_, letter) = box.place else return text.clear()
-  text.truncate(box.text_size - letters[letter].size)
-  text.add(letters[letter])
+  text.truncate(box.text_size - letters[letter].text.size)
+  text.add(letters[letter].text)
 }
 
 fn Openings.make(edit self, take shares: Shares, letter_count: Int) -> Opening {
@@ -151,7 +152,7 @@ fn Openings.make(edit self, take shares: Shares, letter_count: Int) -> Opening {
 }
 
 // Adds them from the bottom up, so that they're taken from the top down.
-fn add_children(edit pending: List<Placed>, parent: Placed, opening: Opening, letters: [Text]) {
+fn add_children(edit pending: List<Placed>, parent: Placed, opening: Opening, letters: [Letter]) {
   proved require is_visible(parent.span.extent()), opening.shares.count() == letters.size
   spec start = old pending.size
   claim pending.size >= start and pending[..start] == old pending
@@ -171,7 +172,7 @@ fn add_children(edit pending: List<Placed>, parent: Placed, opening: Opening, le
       place: :inside(opening.id, letter),
       span: parent.span.child(opening.shares.value, letter),
       depth: parent.depth + 1,
-      text_size: parent.text_size + letters[letter].size,
+      text_size: parent.text_size + letters[letter].text.size,
     })
   }
 
@@ -183,12 +184,17 @@ fn add_children(edit pending: List<Placed>, parent: Placed, opening: Opening, le
 }
 
 // Whether `child` is the box of one of the letters that this opening puts in `parent`.
-pub spec fn is_child_by(parent: Placed, opening: Opening, child: Placed, letters: [Text]) -> Bool {
+pub spec fn is_child_by(
+  parent: Placed,
+  opening: Opening,
+  child: Placed,
+  letters: [Letter],
+) -> Bool {
   :inside(parent_id, letter) = child.place else return false
   parent_id == opening.id
     and 0 <= letter < letters.size
     and opening.shares.count() == letters.size
     and child.span.extent() == parent.span.extent().child(opening.shares.value, letter)
     and child.depth == parent.depth + 1
-    and child.text_size == parent.text_size + letters[letter].size
+    and child.text_size == parent.text_size + letters[letter].text.size
 }

@@ -1,7 +1,7 @@
 import ./helpers { span_at }
 import ./span { view_height }
 
-const letters: List<Text> = ["a", "é"]
+const letters = ["a", "é"].map(text => Letter { text })
 
 // Lays out a root in which boxes open at 0.4 of the view, and lists the texts that it asks about.
 fn scene_of(span: Span, known: Openings, weights: [F64], edit asked: List<Text>) -> Scene {

@@ -4,6 +4,7 @@
 // the root. Going in hands that job to a child, and backing out hands it to a parent, so the
 // coordinates stay small however long the text grows.
 import ./backing_out { follow, is_reached, way_is_followed }
+import ./letter { Letter }
 import ./path {
   are_kept_in, ends_path, is_linked, is_on, levels_along, one_more_letter, path_goes_on,
   places_differ, spelled, text_begins_with_its_start, way_passes_the_anchor,
@@ -24,7 +25,7 @@ fn Level.side(self) -> Side? {
 }
 
 pub type Trail {
-  pub readonly letters: List<Text>,
+  pub readonly letters: List<Letter>,
   levels: List<Level>,  // From the root inward.
   leading_run: Size,    // How many of them, from the root, repeat one letter.
   pub readonly anchor: Placed,
@@ -46,7 +47,7 @@ pub type Trail {
 // All that it takes to lay out a scene.
 pub data Start { outermost: Placed, text: Text, known: Openings }
 
-pub fn Trail.new(letters: [Text]) -> Trail {
+pub fn Trail.new(letters: [Letter]) -> Trail {
   claim result.letters == letters and result.path.is_empty()
 
   root = Placed { place: :root, span: Span.of_view(), depth: 0, text_size: 0 }

@@ -2,7 +2,7 @@ import ./helpers { span_at }
 import ./scene { lay_out }
 import ./shares { Shares }
 
-const letters: List<Text> = ["a", "b", "c", "é"]
+const letters = ["a", "b", "c", "é"].map(text => Letter { text })
 
 // Moves the anchor, in a world where every box is cut in quarters.
 fn Trail.move_to(edit self, top: F64, bottom: F64) {

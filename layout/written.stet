@@ -1,5 +1,6 @@
 // What it means for a scene's written boxes to be the way in to the crosshair, and why laying out
 // keeps it so.
+import ./letter { Letter }
 import ./scene { Opening, Place, Placed, is_child_by }
 import ./shares { Shares }
 import ./span { Extent }
@@ -9,11 +10,11 @@ import ./viewport { is_under_crosshair }
 pub spec fn written_of(boxes: [Placed]) -> [Placed] { boxes.filter(box => box.is_written()) }
 
 // Each box is open and is a child of the one before, and no child of the last is written.
-pub spec fn is_way_in(way: [Placed], open: Map<Place, Opening>, letters: [Text]) -> Bool {
+pub spec fn is_way_in(way: [Placed], open: Map<Place, Opening>, letters: [Letter]) -> Bool {
   way.size > 0 and is_chain(way, open, letters) and is_innermost(way[way.size - 1], open)
 }
 
-pub spec fn is_chain(way: [Placed], open: Map<Place, Opening>, letters: [Text]) -> Bool {
+pub spec fn is_chain(way: [Placed], open: Map<Place, Opening>, letters: [Letter]) -> Bool {
   (every box in way { open.has(box.place) and box.is_written() })
     and every i in 1..way.size { is_child(way[i - 1], way[i], open, letters) }
 }
@@ -22,7 +23,7 @@ pub spec fn is_child(
   parent: Placed,
   child: Placed,
   open: Map<Place, Opening>,
-  letters: [Text],
+  letters: [Letter],
 ) -> Bool {
   open.get(parent.place) is some(opening) and is_child_by(parent, opening, child, letters)
 }
@@ -41,7 +42,7 @@ pub spec fn is_partway_in(
   way: [Placed],
   pending: [Placed],
   open: Map<Place, Opening>,
-  letters: [Text],
+  letters: [Letter],
 ) -> Bool {
   opaque
   last = way.last() else return pending.size == 1 and pending[0].is_written()
@@ -64,7 +65,7 @@ pub spec fn are_opened_by(
   box: Placed,
   opening: Opening,
   children: [Placed],
-  letters: [Text],
+  letters: [Letter],
 ) -> Bool {
   fill(box, children, letters.size)
     and (every child in children { is_child_by(box, opening, child, letters) })
@@ -85,7 +86,7 @@ pub proof fn way_goes_on(
   children: [Placed],
   was_open: Map<Place, Opening>,
   open: Map<Place, Opening>,
-  letters: [Text],
+  letters: [Letter],
 ) {
   require is_partway_in(written_of(done), rest + [box], was_open, letters),
     keeps_all(open, was_open)
@@ -107,7 +108,7 @@ proof fn opening_more_keeps_the_way(
   pending: [Placed],
   was_open: Map<Place, Opening>,
   open: Map<Place, Opening>,
-  letters: [Text],
+  letters: [Letter],
 ) {
   require is_partway_in(way, pending, was_open, letters), keeps_all(open, was_open)
   claim is_partway_in(way, pending, open, letters)
