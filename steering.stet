@@ -167,6 +167,7 @@ fn checked_alphabet(letters: [Text]) -> List<Letter> fails AlphabetError {
 //
 // `weights_after(text)` says how likely each letter is to follow `text`, in the alphabet's order
 // and on any scale. It's called once for each box that opens, and if it fails, so does the step.
+// The text is only what comes after the last ending that leads to the box.
 pub fn Writer.step<E>(
   edit self,
   input: Input,

@@ -12,6 +12,18 @@ pub spec fn spelled(path: [Level], letters: [Letter]) -> [u8] {
     + if last.letter < letters.size { letters[last.letter].text.bytes } else { [] }
 }
 
+// What the path spells after its last ending.
+pub spec fn last_message(path: [Level], letters: [Letter]) -> [u8] {
+  last = path.last() else return []
+  if is_ending(last, letters) { return [] }
+  last_message(path[..path.size - 1], letters)
+    + if last.letter < letters.size { letters[last.letter].text.bytes } else { [] }
+}
+
+pub spec fn is_ending(level: Level, letters: [Letter]) -> Bool {
+  level.letter < letters.size and letters[level.letter].is_ending
+}
+
 // The place of the box that the first `depth` levels lead to.
 pub spec fn place_at(path: [Level], depth: Int) -> Place {
   require 0 <= depth <= path.size
@@ -24,6 +36,7 @@ pub spec fn is_linked(path: [Level], letters: [Letter], next_id: Int) -> Bool {
   every depth, level in path {
     level.place == place_at(path, depth)
       and level.text_size == spelled(path[..depth], letters).size
+      and level.message_size == last_message(path[..depth], letters).size
       and level.opening.suits(level.place, letters.size, next_id)
   }
 }
@@ -33,6 +46,7 @@ pub spec fn is_on(box: Placed, path: [Level], letters: [Letter]) -> Bool {
   box.depth <= path.size
     and box.place == place_at(path, box.depth)
     and box.text_size == spelled(path[..box.depth], letters).size
+    and box.message_size == last_message(path[..box.depth], letters).size
 }
 
 // Whether these are the boxes at the path's last few depths.
@@ -55,6 +69,7 @@ pub spec fn levels_along(way: [Placed], open: Map<Place, Opening>, letters: [Let
   claim every i, level in result {
     level.place == way[i].place
       and level.text_size == way[i].text_size
+      and level.message_size == way[i].message_size
       and open.get(level.place) == level.opening
       and level.letter == way[i + 1].letter()
   }
@@ -65,6 +80,7 @@ pub spec fn levels_along(way: [Placed], open: Map<Place, Opening>, letters: [Let
     Level {
       place: parent.place,
       text_size: parent.text_size,
+      message_size: parent.message_size,
       opening: open[parent.place],
       letter: child.letter(),
     },

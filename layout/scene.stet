@@ -20,8 +20,9 @@ pub data Openings { by_place: Map<Place, Opening> = Map(), next_id: Int = 0 }
 pub data Placed {
   place: Place,
   span: Span,
-  depth: Size,      // The number of letters in the box's text.
-  text_size: Size,  // The number of bytes in it.
+  depth: Size,         // The number of letters in the box's text.
+  text_size: Size,     // The number of bytes in it.
+  message_size: Size,  // How many of those come after its last ending.
 }
 
 pub spec fn Placed.top(self) -> Int { @span.top.value() }
@@ -58,7 +59,8 @@ pub spec fn Openings.agrees_with(self, known: Openings) -> Bool {
 pub data Scene { boxes: List<Placed>, openings: Openings }
 
 // Lays out `outermost`, whose text is `text`, and the visible boxes inside it. The scene has the
-// openings of those boxes alone, so whatever has left the view is forgotten.
+// openings of those boxes alone, so whatever has left the view is forgotten. `shares_after` is
+// given a box's text after its last ending.
 pub fn lay_out<E>(
   take outermost: Placed,
   take text: Text,
@@ -121,7 +123,8 @@ pub fn lay_out<E>(
     spec (rest, was_open) = (pending, openings.by_place)
     if viewport.is_as_tall_as(box.span, open_height) {
       spell(edit text, box, letters)
-      opening = known.by_place.get(box.place) else openings.make(shares_after(text), letters.size)
+      opening = known.by_place.get(box.place)
+        else openings.make(shares_after(text[text.size - box.message_size..]), letters.size)
       add_children(edit pending, box, openings.by_place.get_or_insert(box.place, opening), letters)
     }
 
@@ -173,6 +176,11 @@ fn add_children(edit pending: List<Placed>, parent: Placed, opening: Opening, le
       span: parent.span.child(opening.shares.value, letter),
       depth: parent.depth + 1,
       text_size: parent.text_size + letters[letter].text.size,
+      message_size: if letters[letter].is_ending {
+        0
+      } else {
+        parent.message_size + letters[letter].text.size
+      },
     })
   }
 
@@ -197,4 +205,6 @@ pub spec fn is_child_by(
     and child.span.extent() == parent.span.extent().child(opening.shares.value, letter)
     and child.depth == parent.depth + 1
     and child.text_size == parent.text_size + letters[letter].text.size
+    and child.message_size
+      == if letters[letter].is_ending { 0 } else { parent.message_size + letters[letter].text.size }
 }

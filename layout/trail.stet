@@ -16,7 +16,7 @@ import ./viewport { Side, fills_view, is_covered_by, is_filled_by, uncovered_sid
 import ./written { is_way_in, written_of }
 
 // A box around the anchor, and the letter by which the writer went further in.
-pub data Level { place: Place, text_size: Size, opening: Opening, letter: Int }
+pub data Level { place: Place, text_size: Size, message_size: Size, opening: Opening, letter: Int }
   where 0 <= letter < opening.shares.count()
 
 // The edge of this box that its letter's box shares, if any.
@@ -50,7 +50,7 @@ pub data Start { outermost: Placed, text: Text, known: Openings }
 pub fn Trail.new(letters: [Letter]) -> Trail {
   claim result.letters == letters and result.path.is_empty()
 
-  root = Placed { place: :root, span: Span.of_view(), depth: 0, text_size: 0 }
+  root = Placed { place: :root, span: Span.of_view(), depth: 0, text_size: 0, message_size: 0 }
   Trail {
     letters,
     levels: [],
@@ -83,6 +83,7 @@ pub fn Trail.start_at(self, take span: Span) -> Start {
   if @levels.get(depth) is some(level) {
     outermost.place = level.place
     outermost.text_size = level.text_size
+    outermost.message_size = level.message_size
   }
 
   var known = @openings
@@ -143,7 +144,14 @@ pub fn Trail.settle(edit self, take laid_out: Scene) {
     prove parent == way[index] and child == way[index + 1]
     opening = openings.by_place.get(parent.place) else panic("a box that has a child is open")
     :inside(_, letter) = child.place else panic("only the first box can be the root")
-    @levels.push(Level { place: parent.place, text_size: parent.text_size, opening, letter })
+    @levels.push(Level {
+      place: parent.place,
+      text_size: parent.text_size,
+      message_size: parent.message_size,
+      opening,
+      letter,
+    })
+
     prove @levels[depth + index] == path[depth + index]
     proof one_more_letter(path, depth + index, @letters)
     spell(edit @text, child, @letters)
