@@ -13,6 +13,7 @@ import ./layout/backing_out {
   follow, is_reached, keeps_what_is_still_written, part_after, still_written,
 }
 import ./layout/letter { Letter }
+import ./layout/messages
 import ./layout/motion { Motion }
 import ./layout/path { ends_path, spelled }
 import ./layout/scene { Placed, Scene }
@@ -24,6 +25,7 @@ import ./layout/viewport { fraction, is_under_crosshair }
 import ./layout/written { written_of }
 
 pub type Input = controls.Input
+pub type Message = messages.Message
 
 pub type Speed = F64 where 0.0 <= it <= 20.0
 pub type RestRadius = F64 where 0.0 <= it <= 0.25
@@ -62,8 +64,16 @@ pub data LetterBox {
   is_ending: Bool = false,  // Whether its letter is an ending.
 }
 
-// The boxes are in the order to draw them: each before its children, and those from the top down.
-pub data Frame { boxes: List<LetterBox>, text: Text }
+pub data Frame {
+  // In the order to draw them: each before its children, and those from the top down.
+  boxes: List<LetterBox>,
+
+  // What's been written since the last message that was finished.
+  text: Text,
+
+  // The messages that this step finished, oldest first. No other frame has them.
+  finished: List<Message> = [],
+}
 
 pub type AlphabetError = too_few_letters | empty_letter(index: Int) | repeated_letter(Text)
 
@@ -168,6 +178,9 @@ fn checked_alphabet(letters: [Text]) -> List<Letter> fails AlphabetError {
 // `weights_after(text)` says how likely each letter is to follow `text`, in the alphabet's order
 // and on any scale. It's called once for each box that opens, and if it fails, so does the step.
 // The text is only what comes after the last ending that leads to the box.
+//
+// A step that makes the boxes grow, and leaves an ending's box filling the view, finishes the
+// message that leads to it. That box is then the root.
 pub fn Writer.step<E>(
   edit self,
   input: Input,
@@ -188,14 +201,15 @@ pub fn Writer.step<E>(
   claim if succeeds { are_written_along(result.boxes, @trail.path) }
   claim if succeeds { result.text == spelled(@trail.path, @trail.letters) }
   claim if succeeds {
-    spec moved = (old self).start_after(input, now).outermost
+    spec moved = (old self).start_after((old self).movement(input, now)).outermost
     loses_only_what_was_left(old @trail.path, @trail.path, moved)
       and are_placed_along(result.boxes, @trail.path, moved)
       and is_reached(@trail.anchor, moved, @trail.path)
   }
 
   if not input.is_finite() { fail StepError.input_not_finite }
-  Start { outermost, text, known } = @start_after(input, now)
+  movement = @movement(input, now)
+  Start { outermost, text, known } = @start_after(movement)
   open_height = in_units(@options.open_height)
   laid_out = scene.lay_out(outermost, text, known, @trail.letters, open_height, before => {
     checked_shares(weights_after(before), @trail.letters.size)
@@ -209,15 +223,33 @@ pub fn Writer.step<E>(
   proof frame_keeps_the_rules(boxes, placed, anchor, @trail.path, @trail.letters)
   @stay = @stay.after(input, @elapsed(now))
   @last_time = now
+  if movement.makes_boxes_grow() and @trail.is_in_an_ending() { return @finish(boxes) }
   Frame { text: written_text(@trail.text, boxes), boxes }
+}
+
+// Finishes the messages whose endings fill the view, and shows `in_view` from the new root.
+fn Writer.finish(edit self, in_view: [LetterBox]) -> Frame {
+  finished = @trail.finish()
+  root_depth = in_view[0].depth - @trail.anchor.depth
+  boxes = in_view.map(box => box.with_root_at(root_depth))
+  Frame { text: written_text(@trail.text, boxes), boxes, finished }
+}
+
+fn LetterBox.with_root_at(self, root_depth: Int) -> LetterBox {
+  if @depth > root_depth { return LetterBox { ..self, depth: @depth - root_depth } }
+  LetterBox { ..self, letter: "", letter_index: none, depth: 0, is_ending: false }
 }
 
 internal spec fn Writer.letter_count(self) -> Int { @trail.letters.size }
 
-// Where to start laying out, once this step's steering has moved the boxes.
-fn Writer.start_after(self, input: Input, now: Duration) -> Start {
+// How this step's steering moves the boxes.
+fn Writer.movement(self, input: Input, now: Duration) -> Motion {
   doublings = @options.speed * @steering_time(input, now).float_seconds()
-  movement = Motion(input.heading(@options.rest_radius), doublings)
+  Motion(input.heading(@options.rest_radius), doublings)
+}
+
+// Where to start laying out, once they've moved.
+fn Writer.start_after(self, movement: Motion) -> Start {
   @trail.start_at(movement.apply(@trail.anchor.span))
 }
 

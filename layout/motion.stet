@@ -34,6 +34,10 @@ fn whole(number: F64) -> Int {
   number.round().to_int() else panic("a step's motion is bounded")
 }
 
+// This goes by the rounded scale, so a heading that's only a rounding error from sliding or resting
+// doesn't count.
+pub fn Motion.makes_boxes_grow(self) -> Bool { @scale > 1 << scale_bits }
+
 pub fn Motion.apply(self, span: Span) -> Span {
   Span { top: @move_edge(span.top), bottom: @move_edge(span.bottom) }
 }

@@ -5,6 +5,7 @@
 // coordinates stay small however long the text grows.
 import ./backing_out { follow, is_reached, way_is_followed }
 import ./letter { Letter }
+import ./messages { Message, messages_along }
 import ./path {
   are_kept_in, ends_path, is_linked, is_on, levels_along, one_more_letter, path_goes_on,
   places_differ, spelled, text_begins_with_its_start, way_passes_the_anchor,
@@ -162,6 +163,36 @@ pub fn Trail.settle(edit self, take laid_out: Scene) {
   @anchor = boxes[anchor]
   @openings = openings
   @path = proof_only(path)
+}
+
+// Whether an ending's box fills the view. It may be hidden by one inside it.
+pub fn Trail.is_in_an_ending(self) -> Bool { @anchor.message_size < @anchor.text_size }
+
+// Makes the innermost such box the root, and forgets all that's outside it. Returns the messages
+// that led to it.
+pub fn Trail.finish(edit self) -> List<Message> {
+  require @is_in_an_ending()
+
+  (messages, root_depth) = messages_along(@levels, @letters)
+  finished_size = @anchor.text_size - @anchor.message_size
+  @text = @text[finished_size..]
+  @levels.remove_range(0, root_depth)
+  for edit level in @levels { level.text_size -= finished_size }
+  @anchor.text_size -= finished_size
+  @anchor.depth -= root_depth
+
+  // The box keeps its opening under its new name, so its children stay as they are.
+  if @levels.is_empty() {
+    @openings.by_place[:root] =
+      @openings.by_place.get(@anchor.place) else panic("the anchor is open")
+    @anchor.place = :root
+  } else {
+    @openings.by_place[:root] = @levels[0].opening
+    @levels[0].place = :root
+  }
+
+  @leading_run = count_leading_run(@levels, 0)
+  messages
 }
 
 pub spec fn Trail.is_continued_by(self, scene: Scene) -> Bool {

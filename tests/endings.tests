@@ -1,5 +1,5 @@
 // A message is finished by steering on into an ending's box.
-import steering { AlphabetError, EndingsError, Frame, Input, Options, Writer }
+import steering { AlphabetError, EndingsError, Frame, Input, Message, Options, Speed, Writer }
 
 const letters: List<Text> = ["a", "b", ".", "!"]
 const endings: List<Text> = [".", "!"]
@@ -29,8 +29,25 @@ fn Session.step(edit self, input: Input, time: Duration = 70ms) {
   @now += time
 }
 
-fn Session.hold(edit self, input: Input, count: Int) {
-  for _ in 0..count { @step(input) }
+// Takes steps that finish nothing, and returns the text after each.
+fn Session.hold(edit self, input: Input, count: Int) -> List<Text> {
+  List.filled_by(count, _ => {
+    @step(input)
+    expect @frame.finished.is_empty()
+    copy @frame.text
+  })
+}
+
+fn repeated(text: Str, count: Int) -> List<Text> { List<Text>.filled(count, text) }
+
+const toward_b = Input.pointer(1.0, 0.4)
+const b_by_stop = Message { text: "b", ending: "." }
+
+// One more step toward "b" finishes it.
+fn about_to_finish() -> Session {
+  var session = Session()
+  expect session.hold(toward_b, 35) == repeated("", 14) + repeated("b", 14) + repeated("b.", 7)
+  session
 }
 
 test "an ending has to be a letter, and some letter has to be left to write with" {
@@ -60,7 +77,7 @@ test "an ending's box is weighed as the start of a message" {
 
 test "the boxes inside an ending are weighed by the text after it, before it's finished" {
   var session = Session()
-  session.hold(:pointer(1.0, 0.4), 32)
+  _ = session.hold(toward_b, 32)
   expect session.frame.text == "b."
   expect session.asked.all(text => not text.contains(".") and not text.contains("!"))
 
@@ -73,9 +90,138 @@ test "the boxes inside an ending are weighed by the text after it, before it's f
 
 test "an ending's characters inside another letter end nothing" {
   var session = Session(["a", "a.", ".", "!"])
-  session.hold(:pointer(1.0, 0.4), 15)
-  expect session.frame.text == "a." and session.asked.has("a.") and session.asked.has("a.a")
+  expect session.hold(toward_b, 35) == repeated("", 14) + repeated("a.", 14) + repeated("a..", 7)
+  expect session.asked.has("a.") and session.asked.has("a.a")
   expect not session.frame.boxes.any(box => box.letter == "a." and box.is_ending)
+  session.step(toward_b)
+  expect session.frame.finished == [Message { text: "a.", ending: "." }]
+}
+
+test "steering on into an ending finishes the message, and the next is written inside it" {
+  var session = about_to_finish()
+  session.step(toward_b)
+  expect session.frame.finished == [b_by_stop] and session.frame.text == ""
+
+  expect session.hold(toward_b, 28) == repeated("", 6) + repeated("b", 15) + repeated("b.", 7)
+  session.step(toward_b)
+  expect session.frame.finished == [b_by_stop] and session.frame.text == ""
+  expect session.asked.all(text => not text.contains(".") and not text.contains("!"))
+}
+
+test "the ending's box becomes the root, and no box moves" {
+  var session = about_to_finish(), plain = Session { writer: Writer(letters) }
+  session.step(toward_b)
+  plain.step(:absent, 0s)
+  _ = plain.hold(toward_b, 36)
+
+  (root, boxes) = (session.frame.boxes[0], session.frame.boxes)
+  expect root.depth == 0 and root.letter == "" and root.letter_index is none and not root.is_ending
+  expect boxes.map(box => (box.top, box.bottom, box.left, box.depth + 2))
+    == plain.frame.boxes.map(box => (box.top, box.bottom, box.left, box.depth))
+
+  // Nor is any box weighed again, in that step or the next.
+  session.step(:absent)
+  expect session.frame.boxes == boxes and session.asked.size == plain.asked.size
+}
+
+test "an axis finishes a message too" {
+  var session = Session()
+  _ = session.hold(:axis(0.46), 35)
+  session.step(:axis(0.46))
+  expect session.frame.finished == [b_by_stop]
+}
+
+test "an ending that isn't finished is backed out of like any letter" {
+  var session = about_to_finish()
+  var texts = session.hold(:pointer(0.0, 0.6), 40)
+  texts.dedup()
+  expect texts == ["b.", "b", ""]
+}
+
+test "backing out stops at a finished ending, where the view is as a new writer's" {
+  var session = about_to_finish()
+  session.step(toward_b)
+  expect session.hold(:pointer(0.0, 0.5), 20) == repeated("", 20)
+  expect session.frame == Session().frame
+}
+
+data ModelDown {}
+
+fn broken(_text: Str) -> List<F64> { fail ModelDown {} }
+
+test "a step that fails finishes nothing, and the message is finished once when it's tried again" {
+  var session = about_to_finish()
+  session.writer.options.open_height = 0.02
+  expect session.writer.step(toward_b, session.now + 70ms, broken) fails ModelDown {}
+  session.step(toward_b)
+  expect session.frame.finished == [b_by_stop]
+  _ = session.hold(toward_b, 1)
+}
+
+// The ending's box fills the view, though no step that went in has left it so.
+fn slid_into_an_ending() -> Session {
+  var session = Session()
+  expect session.hold(:pointer(1.0, 0.35), 36).last() == "bb"
+  expect session.hold(:pointer(0.5, 1.0), 40).last() == "b."
+  expect session.is_filled_by_a_stop()
+  session
+}
+
+fn Session.is_filled_by_a_stop(self) -> Bool {
+  box = @frame.boxes[0]
+  box.letter == "." and box.is_ending and box.top == 0.0 and box.bottom == 1.0 and box.left == 0.0
+}
+
+test "sliding, resting and backing out finish nothing, even inside an ending that fills the view" {
+  var session = slid_into_an_ending()
+  expect session.hold(:pointer(0.5, 0.5), 10) == repeated("b.", 10)
+  session.step(:pointer(0.0, 0.5), 10ms)
+  expect session.frame.text == "b." and session.frame.finished.is_empty()
+  expect session.is_filled_by_a_stop()
+
+  session.step(:pointer(1.0, 0.5))
+  expect session.frame.finished == [b_by_stop] and session.frame.text == ""
+}
+
+test "nor does a step that heads in but has no time or speed to, or one that's only rounded to it" {
+  var session = slid_into_an_ending()
+  (input, time, speed) = each(
+    (Input.axis(0.29), 70ms, 2.0),  // This is waiting.
+    (Input.pointer(1.0, 0.5), 0s, 2.0),
+    (Input.pointer(1.0, 0.5), -1s, 2.0),
+    (Input.pointer(1.0, 0.5), 70ms, 0.0),
+    (Input.pointer(0.54, 0.5), 70ms, 20.0),  // This is on the rim of the rest radius.
+    (Input.axis(0.95), 70ms, 20.0),
+    (Input.absent, 70ms, 2.0),
+  )
+
+  session.writer.options.speed = Speed(speed)
+  session.step(input, time)
+  expect session.frame.finished.is_empty() and session.is_filled_by_a_stop()
+}
+
+test "an axis where it only slides finishes nothing, and a little nearer its middle it does" {
+  var session = slid_into_an_ending()
+  session.writer.options.turn_wait = 0s
+  (sliding, going_in) = each((0.225, 0.226), (0.775, 0.774))
+  session.step(:axis(sliding), 10ms)
+  expect session.frame.finished.is_empty() and session.is_filled_by_a_stop()
+  session.step(:axis(going_in), 10ms)
+  expect session.frame.finished == [b_by_stop]
+}
+
+test "one step can finish several messages, and returns the oldest first" {
+  var session = Session(options: Options { speed: 20.0, longest_step: 500ms })
+  session.step(:pointer(1.0, 0.213), 475ms)
+  expect session.frame.finished == [Message { text: "a", ending: "!" }, b_by_stop]
+  expect session.frame.text == ""
+}
+
+test "an empty message is returned too" {
+  var session = Session()
+  expect session.hold(:pointer(1.0, 0.6), 21) == repeated("", 14) + repeated(".", 7)
+  session.step(:pointer(1.0, 0.6))
+  expect session.frame.finished == [Message { text: "", ending: "." }]
 }
 
 // This only compiles while `Writer.new` has just these failures.
