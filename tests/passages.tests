@@ -1,6 +1,6 @@
 // Writes chosen passages as a person would, by looking at the boxes and steering.
 import random
-import steering { Input, TurnWait }
+import steering { Input, Message, TurnWait }
 import ./steered { doublings_in_last }
 import ./watcher { Model, Watcher }
 
@@ -122,4 +122,28 @@ test "sliding across a line that's deep between two boxes swaps the whole run" {
   }
 
   expect watcher.text.starts_with("ca" + "d".repeat(100))
+}
+
+type MessageLetter = a | b | d
+type ShortMessage = List<MessageLetter> where it.size <= 4
+type Messages = List<ShortMessage> where it.size <= 3
+
+// The writer goes on into the ending's box by aiming at a letter inside it.
+fn say(edit watcher: Watcher, text: Str, device: Device) {
+  count = watcher.delivered.size
+  for _ in 0..200 + 20 * (watcher.text.size + text.size) {
+    if watcher.delivered.size > count { break }
+    hold(edit watcher, steer(watcher, "{text}cbb", device))
+  }
+}
+
+test "any messages can be said one after another, by pointer or by axis" (
+  model: Model,
+  device: Device,
+  messages: Messages,
+) {
+  texts = messages.map(message => message.map(letter => letter.name).join(""))
+  var watcher = Watcher(model, endings: ["c"])
+  for text in texts { say(edit watcher, text, device) }
+  expect watcher.delivered == texts.map(text => Message { text, ending: "c" })
 }

@@ -1,6 +1,6 @@
 import random
 import steering { Input, Options }
-import ./watcher { Alphabet, Model, Watcher }
+import ./watcher { Alphabet, Model, Watcher, letters_of }
 
 type Tenths = Int where 0 <= it <= 10
 type Hundredths = Int where 0 <= it <= 100
@@ -118,7 +118,53 @@ test "the rules hold for any alphabet and options, and however the frames are ti
 // Generated journeys are mostly short and slow, so these are long and have every kind of leg.
 test "the rules hold on long journeys with each alphabet and model" {
   (alphabet, model) = (each(Alphabet.all), each(Model.all))
-  var watcher = Watcher(model, alphabet), rng = random.new(u64(Int(alphabet) * 10 + Int(model)))
+  var watcher = Watcher(model, alphabet)
+  wander(edit watcher, u64(Int(alphabet) * 10 + Int(model)))
+}
+
+// The first and the last letter share edges with the root, and `:certain` favors the middle one.
+type Endings = first | middle | last | all_but_one
+
+fn endings_of(endings: Endings, alphabet: Alphabet) -> List<Text> {
+  letters = letters_of(alphabet)
+  match endings {
+    :first => [letters[0]]
+    :middle => [letters[letters.size / 2]]
+    :last => [letters[letters.size - 1]]
+    :all_but_one => letters.filter(letter => letter != letters[1])
+  }
+}
+
+test "with endings, the rules hold and just the right messages are finished" (
+  alphabet: Alphabet,
+  model: Model,
+  endings: Endings,
+  journey: Journey,
+  legs: Legs,
+) {
+  var watcher = Watcher(model, alphabet, endings_of(endings, alphabet))
+  for (control, count) in journey {
+    for _ in 0..count { watcher.step(input_of(control)) }
+  }
+
+  for leg in legs { travel(edit watcher, leg) }
+
+  delivered = watcher.delivered
+  watcher.writer.options = Options { speed: 20.0, longest_step: 500ms }
+  for _ in 0..=10 + legs.sum(leg => leg.gaps.size) { watcher.step(:pointer(0.0, 0.5), 500ms) }
+  expect watcher.text == "" and watcher.boxes[0].box.left == 0.5
+  expect watcher.delivered == delivered
+}
+
+test "the rules hold on long journeys with endings" {
+  (alphabet, model, endings) = (each(Alphabet.all), each(Model.all), each(Endings.all))
+  var watcher = Watcher(model, alphabet, endings_of(endings, alphabet))
+  wander(edit watcher, u64(Int(alphabet) * 100 + Int(model) * 10 + Int(endings)))
+  if endings == :all_but_one { expect not watcher.delivered.is_empty() }
+}
+
+fn wander(edit watcher: Watcher, seed: u64) {
+  var rng = random.new(seed)
   for _ in 0..60 {
     (x, y, position) = (rng.below(11), rng.below(11), rng.below(101))
     controls: List<Control> = [:pointer(x, y), :forward(y), :axis(position), :absent]
@@ -167,5 +213,20 @@ test "the view is held at the root's top and bottom, and leaves them as soon as 
   for x in [0.5, 0.7, 0.5, 0.3] {
     for _ in 0..30 { watcher.step(:pointer(x, wall)) }
     watcher.step(:pointer(x, away))
+  }
+}
+
+test "the view is held at the edges of a finished ending, even one that was hidden" {
+  var watcher = Watcher(:even, endings: ["c"])
+  for _ in 0..11 { watcher.step(:pointer(1.0, 0.49)) }
+  (slides, innermost) = each((10, "ca"), (19, "c"))
+  for _ in 0..slides { watcher.step(:pointer(0.5, 1.0)) }
+  expect watcher.delivered.is_empty() and watcher.boxes[0].text == innermost
+  watcher.step(:pointer(1.0, 0.5))
+  expect watcher.delivered.size == 1
+
+  wall = each(0.0, 1.0)
+  for x in [0.5, 0.3, 0.7] {
+    for _ in 0..120 { watcher.step(:pointer(x, wall)) }
   }
 }

@@ -1,11 +1,11 @@
 // Drives a Writer as a caller would, and checks the rules on every frame from what it returns.
-import steering { Frame, Input, LetterBox, Options, Writer }
+import steering { Frame, Input, LetterBox, Message, Options, Writer }
 import ./steered { Move, Step, doublings_in_last, steered }
 
-// Within each of these no letter begins another, so a text names just one box.
+// Within each of these no letter begins or ends another, so a text names just one box.
 pub type Alphabet = four | two | mixed | english
 
-fn letters_of(alphabet: Alphabet) -> List<Text> {
+pub fn letters_of(alphabet: Alphabet) -> List<Text> {
   match alphabet {
     :four => ["a", "b", "c", "d"]
     :two => ["1", "0"]
@@ -40,18 +40,26 @@ pub data Named { text: Text, box: LetterBox }
 pub data Watcher {
   writer: Writer,
   letters: List<Text>,
+  endings: List<Text>,
   model: Model,
   now: Duration = 0s,
   steps: List<Step> = [],
   requests: Int = 0,
-  answers: Map<Text, List<F64>> = Map(),  // The latest weights that were given for each text.
+  answers: Map<Text, List<F64>> = Map(),  // The latest weights that were given for each box.
   text: Text = "",
   boxes: List<Named> = [],
+  delivered: List<Message> = [],
 }
 
-pub fn Watcher.new(model: Model, alphabet: Alphabet = :four) -> Watcher {
+pub fn Watcher.new(model: Model, alphabet: Alphabet = :four, endings: [Text] = []) -> Watcher {
   letters = letters_of(alphabet)
-  var watcher = Watcher { writer: Writer(letters, usual_options), letters, model }
+  writer = if endings.is_empty() {
+    Writer(letters, usual_options)
+  } else {
+    Writer.with_endings(letters, endings, usual_options)
+  }
+
+  var watcher = Watcher { writer, letters, endings, model }
   watcher.step(:absent)
   watcher
 }
@@ -59,21 +67,94 @@ pub fn Watcher.new(model: Model, alphabet: Alphabet = :four) -> Watcher {
 pub fn Watcher.step(edit self, input: Input, time: Duration = 100ms) {
   @now += time
   @steps.push(Step(input, time, @writer.options))
-  var asked = List<Text>()
+  var asked = List<Request>()
   frame = @writer.step(input, @now, text => {
     @requests += 1
-    asked.push(text)
     weights = weights_of(@model, @letters.size, text, @requests)
-    @answers[text] = weights
+    asked.push(Request { text, weights })
     weights
   })
 
-  boxes = name_boxes(frame)
-  @check_nesting(boxes)
-  check_text(boxes, frame.text)
+  // Finishing changes only the boxes' names, so every other rule is checked under their old ones.
+  whole = @as_if_unfinished(frame)
+  boxes = name_boxes(whole)
   @check_requests(boxes, asked)
+  @check_nesting(boxes)
+  check_text(boxes, whole.text)
   if not @boxes.is_empty() { @check_movement(boxes, input) }
-  (@boxes, @text) = (boxes, frame.text)
+  @check_finishing(boxes, input, frame.finished)
+
+  (@boxes, @text) = (name_boxes(frame), frame.text)
+  @delivered.extend(frame.finished)
+  if not frame.finished.is_empty() { @rename_answers(whole_text(frame.finished)) }
+}
+
+data Request { text: Text, weights: List<F64> }
+
+fn whole_text(messages: [Message]) -> Text {
+  messages.map(message => message.text + message.ending).join("")
+}
+
+// The frame as it would be seen from the root that the step began with.
+fn Watcher.as_if_unfinished(self, frame: Frame) -> Frame {
+  root = frame.boxes[0]
+  expect (root.depth == 0) == (root.letter_index is none)
+    and (root.depth == 0) == (root.letter == "")
+  expect root.depth > 0 or not root.is_ending
+  last = frame.finished.last() else return frame
+
+  said = whole_text(frame.finished)
+  count = split_letters(said, @letters).size
+  var boxes = frame.boxes.map(box => LetterBox { ..box, depth: box.depth + count })
+  if root.depth == 0 {
+    boxes[0].letter = last.ending
+    boxes[0].letter_index = @letters.find(last.ending)
+    boxes[0].is_ending = true
+  }
+
+  Frame { boxes, text: said + frame.text }
+}
+
+fn Watcher.rename_answers(edit self, said: Str) {
+  var kept = Map<Text, List<F64>>()
+  for text, weights in @answers {
+    if text.strip_prefix(said) is some(rest) { kept[rest] = weights }
+  }
+
+  @answers = kept
+}
+
+// The messages that a text's endings close, and what's left after them.
+fn Watcher.split_messages(self, text: Str) -> (List<Message>, Text) {
+  if @endings.is_empty() { return ([], text) }
+
+  var messages = List<Message>(), rest = ""
+  for letter in split_letters(text, @letters) {
+    if @endings.has(letter) {
+      messages.push(Message { text: replace(edit rest, ""), ending: letter })
+    } else {
+      rest.add(letter)
+    }
+  }
+
+  (messages, rest)
+}
+
+// The boxes that fill the view are the first one and those around it.
+fn Watcher.check_finishing(self, boxes: [Named], input: Input, finished: [Message]) {
+  for index, named in boxes {
+    box = named.box
+    expect box.is_ending == @endings.has(box.letter)
+    expect index == 0 or box.top > 0.0 or box.bottom < 1.0 or box.left > 0.0
+  }
+
+  options = @writer.options
+  has_grown = steered(input, options.rest_radius, doublings_in_last(@steps, options)).scale > 1.0
+  if has_grown {
+    expect finished == @split_messages(boxes[0].text).0
+  } else {
+    expect finished.is_empty()
+  }
 }
 
 // The first box's text is the frame's, less the letters of the written boxes inside it.
@@ -153,15 +234,24 @@ fn check_text(boxes: [Named], text: Str) {
   expect boxes.any(named => named.text == text)
 }
 
-// Weights are asked for once for each box that opens, and never for one that stays open.
-fn Watcher.check_requests(self, after: [Named], asked: [Text]) {
-  expect Set.of(asked).size == asked.size
-  for text in asked { expect is_open(after, text) and not is_open(@boxes, text) }
+// Weights are asked for once for each box that opens, and never for one that stays open. Boxes in
+// different messages can have the same text, so only the order tells which answer is whose.
+fn Watcher.check_requests(edit self, after: [Named], asked: [Request]) {
+  var opened = List<Text>(), outer = after[0].text
+  while @letters.first_where(letter => outer.ends_with(letter)) is some(letter) {
+    outer.truncate(outer.size - letter.size)
+    if is_open(@boxes, outer) { break }
+    opened.insert(0, outer)
+  }
+
   for named in after {
-    if height(named.box) >= @writer.options.open_height {
-      expect asked.has(named.text) or is_open(@boxes, named.text)
+    if height(named.box) >= @writer.options.open_height and not is_open(@boxes, named.text) {
+      opened.push(named.text)
     }
   }
+
+  expect asked.map(request => request.text) == opened.map(text => @split_messages(text).1)
+  for index, text in opened { @answers[text] = asked[index].weights }
 }
 
 // The boxes around the first one are open too, though a frame leaves them out.
@@ -178,7 +268,7 @@ fn Watcher.check_movement(self, after: [Named], input: Input) {
   // Only a long step can leave every box behind, and then the letters have to be counted afresh.
   if pairs.is_empty() {
     expect doublings > 0.5
-    expect after[0].box.depth == count_letters(after[0].text, @letters)
+    expect after[0].box.depth == split_letters(after[0].text, @letters).size
   }
 
   wanted = steered(input, @writer.options.rest_radius, doublings)
@@ -245,13 +335,14 @@ fn real_top(box: LetterBox) -> F64? {
   if box.top > 0.0 { box.top } else if box.bottom < 1.0 { box.bottom - height(box) } else { none }
 }
 
-fn count_letters(text: Str, letters: [Text]) -> Int {
-  var count = 0, at = 0
+fn split_letters(text: Str, letters: [Text]) -> List<Text> {
+  var found = List<Text>(), at = 0
   while at < text.size {
     letter = letters.first_where(letter => text[at..].starts_with(letter))
       else panic("the text is made of letters")
-    (count, at) = (count + 1, at + letter.size)
+    found.push(letter)
+    at += letter.size
   }
 
-  count
+  found
 }
