@@ -175,7 +175,7 @@ pub fn Trail.finish(edit self) -> List<Message> {
 
   (messages, root_depth) = messages_along(@levels, @letters)
   finished_size = @anchor.text_size - @anchor.message_size
-  @text = @text[finished_size..]
+  @text = copy @text[finished_size..]
   @levels.remove_range(0, root_depth)
   for edit level in @levels { level.text_size -= finished_size }
   @anchor.text_size -= finished_size

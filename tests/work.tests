@@ -79,3 +79,48 @@ test "wherever the writer goes, a step does no work for letters that are out of 
     session.hold_within_budget(leg.x, leg.y, 16ms, 2)
   }
 }
+
+// What a writer holds is measured by copying it.
+fn bytes_held(writer: Writer) -> Int {
+  var copies = List<Writer>()
+  sim.bytes_allocated(() => copies.push(writer))
+}
+
+// The most bytes that a step allocated, and the most that the writer held, over some messages.
+fn Session.talk(edit self, message_count: Int) -> (Int, Int) {
+  var finished = 0, most_allocated = 0, most_held = 0
+  while finished < message_count {
+    most_allocated = max(most_allocated, @step(:pointer(1.0, 0.4), 100ms))
+    most_held = max(most_held, bytes_held(@writer))
+    finished += @frame.finished.size
+  }
+
+  (most_allocated, most_held)
+}
+
+test "after 20,000 messages a step does no more work, and the writer holds no more" {
+  var session = Session {
+    writer: Writer.with_endings(letters, ["c"], hurried),
+    weights: [1.0, 1.0, 1.0],
+  }
+
+  early = session.talk(1000)
+  _ = session.talk(18_000)
+  late = session.talk(1000)
+  expect late.0 < 2 * early.0 and 0 < late.1 < 2 * early.1
+}
+
+test "a long message is delivered whole, and then forgotten" {
+  var session = Session {
+    writer: Writer.with_endings(letters, ["c"], hurried),
+    weights: weights_for(0),
+  }
+
+  while session.frame.text.size < 100_000 { _ = session.step(:pointer(0.9, 0.0), 500ms) }
+  (written, held) = (session.frame.text, bytes_held(session.writer))
+
+  session.weights = weights_for(2)
+  while session.frame.finished.is_empty() { _ = session.step(:pointer(1.0, 0.5), 100ms) }
+  expect session.frame.finished[0].text.starts_with(written)
+  expect bytes_held(session.writer) < held / 1000
+}
