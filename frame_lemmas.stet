@@ -6,6 +6,7 @@ spec fn describes(box: LetterBox, placed: Placed, letters: [Letter]) -> Bool {
     and (box.letter_index else -1) == placed.letter()
     and box.depth == placed.depth
     and shows(box, placed.span.extent())
+    and is_filling(box) == viewport.fills_view(placed.span.extent())
     and box.is_written == is_under_crosshair(placed.span.extent())
     and box.is_written == (box.top <= 0.5 < box.bottom and box.left <= 0.5)
 }
@@ -32,7 +33,7 @@ proof fn frame_keeps_the_rules(
   require every box in written_of(placed[anchor..]) { is_reached(box, placed[0], path) }
 
   claim fill_their_parents(boxes, letters) and are_written_under_the_crosshair(boxes)
-  claim are_written_along(boxes, path) and are_placed_along(boxes, path, placed[0])
+  claim are_written_along(boxes, path) and are_placed_along(boxes, 0, path, placed[0])
   claim is_spelled_after(placed[anchor].depth, boxes, path, letters)
 
   inner_boxes_are_tiled(placed, anchor, letters.size)
@@ -42,13 +43,8 @@ proof fn frame_keeps_the_rules(
 }
 
 // Whether the written boxes inside the first one spell the path from this depth on.
-spec fn is_spelled_after(
-  depth: Size,
-  boxes: [LetterBox],
-  path: [Level],
-  letters: [Letter],
-) -> Bool {
-  depth <= path.size
+spec fn is_spelled_after(depth: Int, boxes: [LetterBox], path: [Level], letters: [Letter]) -> Bool {
+  0 <= depth <= path.size
     and boxes.size > 0
     and spelled(path, letters)
       == spelled(path[..depth], letters) + letters_of(only_written(boxes[1..]))
@@ -132,5 +128,84 @@ proof fn frame_is_placed(
 ) {
   require describe_all(boxes, placed, letters)
   require every box in written_of(placed) { is_reached(box, outermost, path) }
-  claim are_placed_along(boxes, path, outermost)
+  claim are_placed_along(boxes, 0, path, outermost)
+}
+
+spec fn shows_the_path(boxes: [LetterBox], path: [Level], letters: [Letter]) -> Bool {
+  fill_their_parents(boxes, letters)
+    and are_written_under_the_crosshair(boxes)
+    and are_written_along(boxes, path)
+}
+
+proof fn new_root_keeps_the_rules(
+  boxes: [LetterBox],
+  before: [LetterBox],
+  trail: Trail,
+  earlier: Trail,
+  root_depth: Int,
+) {
+  spec (rest, whole, letters) = (trail.path, earlier.path, trail.letters)
+
+  require shows_the_path(before, whole, letters), are_renamed(boxes, before, root_depth)
+  require new_root.goes_on_from(rest, whole, root_depth), root_depth <= before[0].depth
+
+  claim shows_the_path(boxes, rest, letters)
+  claim is_spelled_after(boxes[0].depth, boxes, rest, letters)
+
+  new_root_keeps_the_tiling(boxes, before, root_depth, letters)
+  written_are_renamed(boxes, before, root_depth)
+  prove are_written_under_the_crosshair(boxes)
+  prove are_written_along(boxes, rest)
+  written_boxes_spell_the_path(boxes, rest, letters)
+}
+
+proof fn new_root_keeps_the_tiling(
+  boxes: [LetterBox],
+  before: [LetterBox],
+  root_depth: Int,
+  letters: [Letter],
+) {
+  require fill_their_parents(before, letters),
+    are_renamed(boxes, before, root_depth),
+    root_depth <= before[0].depth
+  claim fill_their_parents(boxes, letters)
+
+  prove every i in 1..boxes.size { boxes[i].depth > 0 }
+  prove every i in 0..boxes.size {
+    every j in i + 1..=boxes.size { holds_up_to(boxes, i, j) == holds_up_to(before, i, j) }
+  }
+}
+
+proof fn written_boxes_spell_the_path(boxes: [LetterBox], path: [Level], letters: [Letter]) {
+  require are_written_along(boxes, path), every box in boxes { is_labeled(box, letters) }
+  claim is_spelled_after(boxes[0].depth, boxes, path, letters)
+
+  spec inner = only_written(boxes[1..])
+  prove identical(only_written(boxes), [boxes[0]] + inner)
+  prove every i in 0..inner.size { identical(inner[i], only_written(boxes)[i + 1]) }
+  letters_end_the_text(inner, path, letters)
+}
+
+proof fn written_are_renamed(boxes: [LetterBox], before: [LetterBox], root_depth: Int) {
+  require are_renamed(boxes, before, root_depth)
+  claim are_renamed(only_written(boxes), only_written(before), root_depth)
+  decreases boxes.size
+
+  if boxes.size > 0 {
+    spec last = boxes.size - 1
+    written_are_renamed(boxes[..last], before[..last], root_depth)
+  }
+}
+
+proof fn new_root_keeps_the_places(
+  boxes: [LetterBox],
+  before: [LetterBox],
+  root_depth: Int,
+  path: [Level],
+  outermost: Placed,
+) {
+  require are_renamed(boxes, before, root_depth), are_placed_along(before, 0, path, outermost)
+  claim are_placed_along(boxes, root_depth, path, outermost)
+
+  written_are_renamed(boxes, before, root_depth)
 }

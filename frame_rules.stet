@@ -1,4 +1,4 @@
-// The words in which `Writer.step` states its claims about a frame, and about the turn wait.
+// The words in which `Writer.step` states its claims about a frame, the turn wait and finishing.
 part of steering
 
 // Rule 1: the boxes inside a box fill it exactly, in the alphabet's order.
@@ -93,11 +93,29 @@ spec fn loses_only_what_was_left(before: [Level], after: [Level], outermost: Pla
 }
 
 // Rule 4, for the written boxes: each is where its shares put it, inside the box that was moved.
-spec fn are_placed_along(boxes: [LetterBox], path: [Level], outermost: Placed) -> Bool {
+// The boxes' depths count from `root_depth` along the path.
+spec fn are_placed_along(
+  boxes: [LetterBox],
+  root_depth: Int,
+  path: [Level],
+  outermost: Placed,
+) -> Bool {
   every box in boxes.filter(box => box.is_written) {
-    outermost.depth <= box.depth <= path.size
-      and shows(box, follow(outermost.span.extent(), path[outermost.depth..box.depth]))
+    outermost.depth <= root_depth + box.depth <= path.size
+      and shows(box, follow(outermost.span.extent(), path[outermost.depth..root_depth + box.depth]))
   }
+}
+
+// The same for the box that the next step will move.
+spec fn is_anchored_along(
+  anchor: Placed,
+  root_depth: Int,
+  path: [Level],
+  outermost: Placed,
+) -> Bool {
+  outermost.depth <= root_depth + anchor.depth <= path.size
+    and anchor.span.extent()
+      == follow(outermost.span.extent(), path[outermost.depth..root_depth + anchor.depth])
 }
 
 spec fn shows(box: LetterBox, extent: Extent) -> Bool {
@@ -114,4 +132,38 @@ spec fn is_turning(input: Input) -> Bool {
 spec fn is_stay_after(before: Stay, after: Stay, input: Input, elapsed: Duration) -> Bool {
   if input is :absent { return after == before }
   if is_turning(input) { after.time <= before.time + elapsed } else { after.time == 0s }
+}
+
+// Whether a box covers the view from top to bottom, and is at least twice as tall.
+spec fn is_filling(box: LetterBox) -> Bool {
+  box.top == 0.0 and box.bottom == 1.0 and box.left == 0.0
+}
+
+// Whether the boxes that fill the view are only the first one and those around it, and none of them
+// is an ending's.
+spec fn no_ending_fills_the_view(boxes: [LetterBox], path: [Level], letters: [Letter]) -> Bool {
+  boxes.size > 0
+    and 0 <= boxes[0].depth <= path.size
+    and has_no_ending(path[..boxes[0].depth], letters)
+    and every i in 1..boxes.size { not is_filling(boxes[i]) }
+}
+
+// Rule 4, for finishing: these are the same boxes in the same places, with depths that count from
+// `root_depth`. Only the new root loses its letter.
+spec fn are_renamed(after: [LetterBox], before: [LetterBox], root_depth: Int) -> Bool {
+  after.size == before.size
+    and every i in 0..after.size { is_renamed(after[i], before[i], root_depth) }
+}
+
+spec fn is_renamed(box: LetterBox, was: LetterBox, root_depth: Int) -> Bool {
+  identical((box.top, box.bottom, box.left), (was.top, was.bottom, was.left))
+    and box.is_written == was.is_written
+    and box.depth == was.depth - root_depth
+    and if box.depth == 0 {
+      box.letter_index is none and box.letter.size == 0 and not box.is_ending
+    } else {
+      box.letter_index == was.letter_index
+        and box.letter == was.letter
+        and box.is_ending == was.is_ending
+    }
 }

@@ -13,8 +13,9 @@ import ./layout/backing_out {
   follow, is_reached, keeps_what_is_still_written, part_after, still_written,
 }
 import ./layout/letter { Letter }
-import ./layout/messages
+import ./layout/messages { has_no_ending, is_split_into }
 import ./layout/motion { Motion }
+import ./layout/new_root
 import ./layout/path { ends_path, spelled }
 import ./layout/scene { Placed, Scene }
 import ./layout/shares { Shares, is_weight }
@@ -119,6 +120,9 @@ pub type Writer {
   trail: Trail,
   last_time: Duration?,
   stay: Stay,
+
+  // The path where the last step's move left it, before any messages were taken from its start.
+  whole_path: ProofOnly<List<Level>> = proof_only([]),
 }
 
 // Boxes appear in the order of `letters`. A letter can be any text, such as "é", "\n" or "the".
@@ -202,9 +206,25 @@ pub fn Writer.step<E>(
   claim if succeeds { result.text == spelled(@trail.path, @trail.letters) }
   claim if succeeds {
     spec moved = (old self).start_after((old self).movement(input, now)).outermost
-    loses_only_what_was_left(old @trail.path, @trail.path, moved)
-      and are_placed_along(result.boxes, @trail.path, moved)
-      and is_reached(@trail.anchor, moved, @trail.path)
+    spec root_depth = @whole_path.size - @trail.path.size
+    loses_only_what_was_left(old @trail.path, @whole_path, moved)
+      and are_placed_along(result.boxes, root_depth, @whole_path, moved)
+      and is_anchored_along(@trail.anchor, root_depth, @whole_path, moved)
+  }
+
+  // Each letter is either in one message or still in the text, and they keep their order.
+  claim if succeeds {
+    is_split_into(@whole_path, result.finished, @trail.path, @trail.letters)
+  }
+
+  // The endings that are finished are those that fill the view, if the boxes grew.
+  claim if succeeds { result.finished.is_empty() or is_filling(result.boxes[0]) }
+  claim if succeeds {
+    if (old self).movement(input, now).makes_boxes_grow() {
+      no_ending_fills_the_view(result.boxes, @trail.path, @trail.letters)
+    } else {
+      result.finished.is_empty()
+    }
   }
 
   if not input.is_finite() { fail StepError.input_not_finite }
@@ -221,18 +241,48 @@ pub fn Writer.step<E>(
   proof keeps_what_is_still_written(@trail.path, laid_out, known, @trail.letters)
   @trail.settle(laid_out)
   proof frame_keeps_the_rules(boxes, placed, anchor, @trail.path, @trail.letters)
+  @whole_path = proof_only(@trail.path)
   @stay = @stay.after(input, @elapsed(now))
   @last_time = now
-  if movement.makes_boxes_grow() and @trail.is_in_an_ending() { return @finish(boxes) }
+  if movement.makes_boxes_grow() and @trail.is_in_an_ending() {
+    frame = finish(edit @trail, boxes)
+    proof new_root_keeps_the_places(
+      frame.boxes,
+      boxes,
+      @whole_path.size - @trail.path.size,
+      @whole_path,
+      placed[0],
+    )
+    return frame
+  }
+
   Frame { text: written_text(@trail.text, boxes), boxes }
 }
 
 // Finishes the messages whose endings fill the view, and shows `in_view` from the new root.
-fn Writer.finish(edit self, in_view: [LetterBox]) -> Frame {
-  finished = @trail.finish()
-  root_depth = in_view[0].depth - @trail.anchor.depth
+fn finish(edit trail: Trail, in_view: [LetterBox]) -> Frame {
+  proved require not has_no_ending(trail.path[..trail.anchor.depth], trail.letters)
+  proved require shows_the_path(in_view, trail.path, trail.letters),
+    in_view[0].depth == trail.anchor.depth
+
+  claim trail.letters == old trail.letters and trail.anchor.span == old trail.anchor.span
+  claim is_split_into(old trail.path, result.finished, trail.path, trail.letters)
+  claim trail.anchor.depth == old trail.anchor.depth - (old trail.path.size - trail.path.size)
+  claim has_no_ending(trail.path[..trail.anchor.depth], trail.letters)
+  claim shows_the_path(result.boxes, trail.path, trail.letters)
+  claim result.text == spelled(trail.path, trail.letters)
+
+  // No box moves, appears or disappears.
+  claim are_renamed(result.boxes, in_view, old trail.path.size - trail.path.size)
+
+  spec earlier = trail
+  finished = trail.finish()
+  root_depth = in_view[0].depth - trail.anchor.depth
   boxes = in_view.map(box => box.with_root_at(root_depth))
-  Frame { text: written_text(@trail.text, boxes), boxes, finished }
+  prove are_renamed(boxes, in_view, root_depth)
+  prove new_root.goes_on_from(trail.path, earlier.path, root_depth)
+  proof new_root_keeps_the_rules(boxes, in_view, trail, earlier, root_depth)
+  Frame { text: written_text(trail.text, boxes), boxes, finished }
 }
 
 fn LetterBox.with_root_at(self, root_depth: Int) -> LetterBox {

@@ -1,5 +1,6 @@
 // The messages that a path spells, which are the stretches of it between endings.
 import ./letter { Letter }
+import ./path { is_ending, last_message }
 import ./trail { Level }
 
 pub data Message {
@@ -9,8 +10,18 @@ pub data Message {
 
 // One message for each ending along `levels`, oldest first, and the depth of the last ending's box.
 pub fn messages_along(levels: [Level], letters: [Letter]) -> (List<Message>, Size) {
+  claim result.1 <= levels.size and are_messages_of(result.0, levels[..result.1], letters)
+  claim has_no_ending(levels[result.1..], letters)
+  claim result.1 == 0 or is_ending(levels[result.1 - 1], letters)
+
   var messages = List<Message>(), text = "", depth = 0
   for index, level in levels {
+    invariant text == last_message(levels[..index], letters)
+    invariant 0 <= depth <= index and has_no_ending(levels[depth..index], letters)
+    invariant depth == 0 or is_ending(levels[depth - 1], letters)
+    invariant are_messages_of(messages, levels[..index], letters)
+    invariant are_messages_of(messages, levels[..depth], letters)
+
     letter = letters[level.letter]
     if letter.is_ending {
       messages.push(Message { text, ending: letter.text })
@@ -21,4 +32,38 @@ pub fn messages_along(levels: [Level], letters: [Letter]) -> (List<Message>, Siz
   }
 
   (messages, depth)
+}
+
+// Whether there's one message for each of the path's endings, in order, and each has just the
+// letters between its ending and the one before.
+pub spec fn are_messages_of(messages: [Message], path: [Level], letters: [Letter]) -> Bool {
+  level = path.last() else return messages.is_empty()
+  spec before = path[..path.size - 1]
+  if not is_ending(level, letters) { return are_messages_of(messages, before, letters) }
+
+  message = messages.last() else return false
+  message.ending == letters[level.letter].text
+    and message.text == last_message(before, letters)
+    and are_messages_of(messages[..messages.size - 1], before, letters)
+}
+
+pub spec fn has_no_ending(path: [Level], letters: [Letter]) -> Bool {
+  every level in path { not is_ending(level, letters) }
+}
+
+// Whether `whole` is these messages, up to and including the last one's ending, and then `rest`.
+pub spec fn is_split_into(
+  whole: [Level],
+  messages: [Message],
+  rest: [Level],
+  letters: [Letter],
+) -> Bool {
+  spec root_depth = whole.size - rest.size
+  root_depth >= 0
+    and are_messages_of(messages, whole[..root_depth], letters)
+    and (root_depth == 0 or is_ending(whole[root_depth - 1], letters))
+    and every i, level in rest {
+      level.letter == whole[root_depth + i].letter
+        and level.opening == whole[root_depth + i].opening
+    }
 }

@@ -5,7 +5,11 @@
 // coordinates stay small however long the text grows.
 import ./backing_out { follow, is_reached, way_is_followed }
 import ./letter { Letter }
-import ./messages { Message, messages_along }
+import ./messages { Message, has_no_ending, is_split_into, messages_along }
+import ./new_root {
+  from_new_root, goes_on_from, ids_are_not_negative, inner_texts_are_longer,
+  message_is_shorter_after_an_ending, rest_is_linked, text_starts_afresh,
+}
 import ./path {
   are_kept_in, ends_path, is_linked, is_on, levels_along, one_more_letter, path_goes_on,
   places_differ, spelled, text_begins_with_its_start, way_passes_the_anchor,
@@ -166,15 +170,41 @@ pub fn Trail.settle(edit self, take laid_out: Scene) {
 }
 
 // Whether an ending's box fills the view. It may be hidden by one inside it.
-pub fn Trail.is_in_an_ending(self) -> Bool { @anchor.message_size < @anchor.text_size }
+pub fn Trail.is_in_an_ending(self) -> Bool {
+  claim result == not has_no_ending(@path[..@anchor.depth], @letters)
+
+  proof message_is_shorter_after_an_ending(@levels, @letters)
+  @anchor.message_size < @anchor.text_size
+}
 
 // Makes the innermost such box the root, and forgets all that's outside it. Returns the messages
 // that led to it.
 pub fn Trail.finish(edit self) -> List<Message> {
-  require @is_in_an_ending()
+  proved require not has_no_ending(@path[..@anchor.depth], @letters)
+  claim @letters == old @letters and is_split_into(old @path, result, @path, @letters)
+  claim has_no_ending(@path[..@anchor.depth], @letters)
+
+  // The anchor is the same box, in the same place.
+  claim @anchor.span == old @anchor.span
+  claim @path.size - @anchor.depth == old @path.size - old @anchor.depth
 
   (messages, root_depth) = messages_along(@levels, @letters)
   finished_size = @anchor.text_size - @anchor.message_size
+
+  spec (whole, kept) = (@path, @anchor.depth - root_depth)
+  prove root_depth > 0 and @levels[..root_depth] == whole[..root_depth]
+  prove finished_size == spelled(whole[..root_depth], @letters).size by {
+    text_starts_afresh(@levels, root_depth, @levels[root_depth..], kept, @letters)
+    message_is_shorter_after_an_ending(@levels[root_depth..], @letters)
+  }
+
+  proof inner_texts_are_longer(whole, root_depth, @letters, @openings.next_id)
+  spec rest = from_new_root(whole[root_depth..], finished_size)
+  proof rest_is_linked(whole, root_depth, finished_size, @letters, @openings.next_id)
+  prove goes_on_from(rest, whole, root_depth)
+  proof text_starts_afresh(whole, root_depth, rest, kept, @letters)
+  proof ids_are_not_negative(whole, @letters, @openings.next_id)
+
   @text = copy @text[finished_size..]
   @levels.remove_range(0, root_depth)
   for edit level in @levels { level.text_size -= finished_size }
@@ -191,7 +221,9 @@ pub fn Trail.finish(edit self) -> List<Message> {
     @levels[0].place = :root
   }
 
+  prove @levels == rest[..kept]
   @leading_run = count_leading_run(@levels, 0)
+  @path = proof_only(rest)
   messages
 }
 

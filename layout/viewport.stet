@@ -125,6 +125,7 @@ pub fn outline(span: Span) -> Outline {
   claim result.top == fraction(span.top.value(), view_height)
   claim result.bottom == fraction(span.bottom.value(), view_height)
   claim (result.left <= 0.5) == (span.length() >= view_height)
+  claim (result.left == 0.0) == (span.length() >= full_width)
 
   Outline {
     top: clipped(span.top, view_height),
@@ -149,6 +150,7 @@ pub spec fn fraction(number: Int, whole: Int) -> F64 {
   claim 0.0 <= result <= 1.0
   claim (result == 0.0) == (number <= 0) and (result == 1.0) == (number >= whole)
   claim (result <= 0.5) == (number <= whole / 2) and (1.0 - result <= 0.5) == (number >= whole / 2)
+  claim (1.0 - result == 0.0) == (number >= whole)
 
   F64(max(0, min(number, whole))) / F64(whole)
 }
