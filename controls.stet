@@ -22,7 +22,8 @@ internal fn Input.is_finite(self) -> Bool {
 }
 
 internal fn Input.heading(self, rest_radius: F64) -> Heading {
-  require @is_finite()
+  require @is_finite(), rest_radius >= 0.0
+  claim if result.forward > 0.0 { may_go_in(self) }
 
   match self {
     :pointer(x, y) => pointer_heading(from_middle(x), from_middle(y), 2.0 * rest_radius)
@@ -31,14 +32,36 @@ internal fn Input.heading(self, rest_radius: F64) -> Heading {
   }
 }
 
-fn from_middle(position: F64) -> F64 { 2.0 * position.clamp(0.0, 1.0) - 1.0 }
+// Any other input only slides, backs out or stops.
+pub spec fn may_go_in(input: Input) -> Bool {
+  match input {
+    :pointer(x, _) => x > 0.5
+    :axis(position) => 0.225 < position < 0.775
+    :absent => false
+  }
+}
+
+fn from_middle(position: F64) -> F64 {
+  claim if result > 0.0 { position > 0.5 }
+  claim if result > -0.55 { position > 0.225 }
+  claim if result < 0.55 { position < 0.775 }
+
+  doubled = 2.0 * position.clamp(0.0, 1.0)
+  prove if position <= 0.225 { doubled <= 0.45 }
+  prove if doubled <= 0.45 { doubled - 1.0 <= 0.45 - 1.0 }
+  doubled - 1.0
+}
 
 // Movement fades in between one rest radius and two, so that a tremor at the rim does little.
 fn pointer_heading(right: F64, down: F64, rest_radius: F64) -> Heading {
+  require rest_radius >= 0.0
+  claim if result.forward > 0.0 { right > 0.0 }
+
   distance = right.hypot(down)
   if distance <= rest_radius { return at_rest }
 
   strength = if distance < 2.0 * rest_radius { distance / rest_radius - 1.0 } else { 1.0 }
+  prove not (strength < 0.0)
   Heading { forward: right * strength, down: down * strength }
 }
 
@@ -56,6 +79,8 @@ const axis_path = [
 ]
 
 fn axis_heading(down: F64) -> Heading {
+  claim if result.forward > 0.0 { down.abs() < 0.55 }
+
   distance = down.abs()
   next = axis_path.find_where(waypoint => waypoint.distance > distance) else return at_rest
   (from, to) = (axis_path[next - 1], axis_path[next])

@@ -8,7 +8,7 @@ pub module
 
 part frame_rules, frame_lemmas
 
-import ./controls { Stay, no_stay }
+import ./controls { Stay, may_go_in, no_stay }
 import ./layout/backing_out {
   follow, is_reached, keeps_what_is_still_written, part_after, still_written,
 }
@@ -217,10 +217,15 @@ pub fn Writer.step<E>(
     is_split_into(@whole_path, result.finished, @trail.path, @trail.letters)
   }
 
+  // Nothing is delivered to someone who's waiting, sliding, backing out or stopped.
+  claim if succeeds and not result.finished.is_empty() {
+    may_go_in(input) and (old self).steering_time(input, now) > 0s
+  }
+
   // The endings that are finished are those that fill the view, if the boxes grew.
   claim if succeeds { result.finished.is_empty() or is_filling(result.boxes[0]) }
   claim if succeeds {
-    if (old self).movement(input, now).makes_boxes_grow() {
+    if (old self).movement(input, now).makes_boxes_grow {
       no_ending_fills_the_view(result.boxes, @trail.path, @trail.letters)
     } else {
       result.finished.is_empty()
@@ -244,7 +249,7 @@ pub fn Writer.step<E>(
   @whole_path = proof_only(@trail.path)
   @stay = @stay.after(input, @elapsed(now))
   @last_time = now
-  if movement.makes_boxes_grow() and @trail.is_in_an_ending() {
+  if movement.makes_boxes_grow and @trail.is_in_an_ending() {
     frame = finish(edit @trail, boxes)
     proof new_root_keeps_the_places(
       frame.boxes,
@@ -294,6 +299,8 @@ internal spec fn Writer.letter_count(self) -> Int { @trail.letters.size }
 
 // How this step's steering moves the boxes.
 fn Writer.movement(self, input: Input, now: Duration) -> Motion {
+  claim if result.makes_boxes_grow { may_go_in(input) and @steering_time(input, now) > 0s }
+
   doublings = @options.speed * @steering_time(input, now).float_seconds()
   Motion(input.heading(@options.rest_radius), doublings)
 }
