@@ -1,17 +1,19 @@
 // A page to write in by steering. It passes the pointer, the time and English weights to a Writer.
 import steering { Frame, Input, Speed, Writer }
 import ./english
+import ./history { History }
 import ./picture
 
 var input = Input.absent
 var is_single_axis = false
 var speed = 1.5
 var frame = Frame { boxes: [], text: "" }
+var history = History {}
 
-live shapes = picture.draw(@frame.boxes)
+live shapes = picture.draw(@frame.boxes, @history.letter_count)
 
 task write {
-  var writer = Writer(english.letters)
+  var writer = Writer.with_endings(english.letters, english.endings)
   loop {
     milliseconds = await Window.next_frame()
     now = Duration.from_float_seconds(milliseconds / 1000.0)
@@ -23,6 +25,8 @@ task write {
       Log.line("skipped a frame: {error}")
       continue
     }
+
+    for message in @frame.finished { @history.add(message) }
   }
 }
 
@@ -43,6 +47,17 @@ view Page() {
         "Point at the letters that you want. Go left to back out, and rest in the circle to stop."
       }
     </p>
+    <p>
+      "Steer into "
+      <strong>"Done"</strong>
+      " until it fills the view to add your message to the list, or into "
+      <strong>"Clear"</strong> " to discard it."
+    </p>
+    <div class="said" role="log" aria-label="Finished messages">
+      <ol>
+        for index, text in @history.said key index { <li>{text}</li> }
+      </ol>
+    </div>
     <p class="written" role="status">{@frame.text}</p>
     <Boxes/>
     <label>"Speed" <input type="range" min="0.5" max="6" step="0.25" value={edit @speed}/></label>
@@ -64,13 +79,15 @@ view Boxes() {
         y={tile.y}
         width={picture.width - tile.x}
         height={tile.height}
-        fill="hsl({tile.hue} 60% {tile.lightness}%)"
+        fill="hsl({tile.hue} {tile.saturation}% {tile.lightness}%)"
       />
     }
     <line x1={picture.view_width / 2.0} x2={picture.view_width / 2.0} y1="0" y2={picture.height}/>
     <circle cx={picture.view_width / 2.0} cy={picture.height / 2.0} r="22"/>
     for index, label in @shapes.labels key index {
-      <text x={label.x} y={label.y} font-size={label.size}>{label.text}</text>
+      <text x={label.x} y={label.y} font-size={label.size} class.ending={label.is_ending}>
+        {label.text}
+      </text>
     }
   </svg>
 }

@@ -19,3 +19,12 @@ test "the circle that's drawn is the middle of the view, whatever the page's siz
   expect input_at(event, false) is :pointer(x, y) and (x - 0.5).abs() < 1e-9 and y == 0.5
   expect input_at(event, true) == :axis(0.5)
 }
+
+test "the help explains both endings, which are in view from the start" with test_tabs {
+  tab = open_tab("/")
+  wait(100ms)
+  expect tab.has_text(css("p"), "Done until it fills the view to add your message to the list")
+  expect tab.has_text(css("p"), "Clear to discard it")
+  expect tab.texts(css("text.ending")) == ["Done", "Clear"]
+  expect tab.count(role(:log, "Finished messages")) == 1 and tab.count(css("li")) == 0
+}
