@@ -89,6 +89,48 @@ measures the times. These put more boxes in view:
   letter, and keeps all of its boxes in view while it lasts. That's 0.2 ms a step after 100 in a
   row, and 6 ms after 1,000, growing with the square of the run.
 
+## Finishing messages
+Name some of the letters as **endings**, and a message can be finished by steering alone. What each
+ending means is up to you. This program, which is also examples/messages.stet, speaks "ab" twice:
+
+```stet
+import local/steering { Writer }
+
+const letters: List<Text> = ["a", "b", "[speak]", "[discard]"]
+
+// The text never has an ending in it, since each message is weighed from its own start.
+fn weights_after(text: Str) -> List<F64> {
+  if text.size < 2 { [10.0, 10.0, 1.0, 1.0] } else { [10.0, 10.0, 5.0, 1.0] }
+}
+
+fn main() {
+  var writer = Writer.with_endings(letters, ["[speak]", "[discard]"])
+  for tick in 0..400 {
+    frame = writer.step(:pointer(1.0, 0.36), 20ms * tick, weights_after)
+    for message in frame.finished {
+      if message.ending == "[speak]" { Console.print("Speaking: {message.text}") }
+    }
+  }
+}
+```
+
+`Writer.with_endings(letters, endings, options)` fails if an ending isn't one of the letters, or if
+they all are. An ending is placed and weighed like any letter, and its boxes have `is_ending`. Each
+holds the next message's first letters, so `weights_after` is given only the text after the last
+ending, whether or not that's been finished.
+
+A message is finished by a step that makes the boxes grow, and leaves an ending's box **filling the
+view**: covering it from top to bottom, and at least twice as tall. Sliding, backing out, resting and
+waiting finish nothing. Until then the ending is part of `frame.text`, and backing out removes it, so
+go by `frame.finished` and don't watch the text.
+- **`frame.finished`** has each message that the step finished, oldest first, as its `text` and its
+  `ending`. The text may be empty. No other frame has that message, so look at every frame.
+- In that frame the last ending's box becomes the root, and no box moves. The text and the depths
+  count from it, and backing out stops there. The Writer keeps nothing of finished messages.
+
+Steering on into an ending by mistake does finish the message, and that can't be undone. So keep an
+ending's weight modest.
+
 ## What's proved
 These hold for calls that return, with any alphabet, options and length of text. Those about `step`
 are proved for weights that come from a table or from a list of answers, which may hold any numbers,
@@ -98,12 +140,14 @@ Of every frame that `step` returns:
 - The boxes inside a box fill the part of it that's in view, exactly and in the alphabet's order.
   Only the view's top or bottom can hide a letter.
 - A box is marked as written just when it's drawn under the crosshair, and then it shows its children.
-- The text is the letters of the boxes that the writer is in: those around the frame's first box,
-  and then each written box's, whole and in order.
+- The text is the letters of the boxes that the writer is in, inside the root: those around the
+  frame's first box, and then each written box's, whole and in order.
+- A box is marked as an ending just when its letter was named as one.
 
 From one step to the next:
 - A letter stays in the text if its box and those around it are still under the crosshair after the
-  move. The first whose box isn't is removed, with those after it.
+  move, unless it goes into a finished message. The first whose box isn't is removed, with those
+  after it.
 - The boxes of the letters that stay keep their shares, whatever the weights have become, and are
   exactly where the move puts them. At the root's edges the view is held back, by no more than it
   has to be. The move itself is only tested: its direction, its size, and that resting makes none.
@@ -112,6 +156,17 @@ From one step to the next:
 - The check on weights passes just those with one for each letter, finite and not negative. That a
   step fails with the check's refusal is only tested.
 - A step with a finite position, whose model always gives the same good weights, is never refused.
+
+Of finishing:
+- The letters that a step leaves written are split into its finished messages and then its text, with
+  none lost, repeated or reordered. Each message is just the letters between its ending and the one
+  before. The next step goes on from the text alone, so it can't change a message or bring one back.
+- A step whose move counts as growth finishes every ending whose box then fills the view, and no
+  other. Any other step finishes nothing. That this is just when the boxes grow is only tested.
+- Nothing is finished by a step with no time to steer, by `:absent`, by a pointer that's on the
+  crosshair or left of it, or by an axis that isn't between 0.225 and 0.775. That a pointer elsewhere
+  within `rest_radius` finishes nothing is only tested.
+- The frame that finishes a message has the boxes that it would have had anyway, in the same places.
 
 Of the time that a step steers for:
 - It's never more than the time since the last step, or than `longest_step`.
@@ -132,20 +187,23 @@ Of the layout's whole-number coordinates, which have no size limit:
 - That the boxes which aren't written stay put when the weights change.
 - That boxes are in proportion to their weights, reach as far left as their height says, and open at
   `open_height`.
-- That the model is asked once for each box that opens, and is given that box's text.
+- That the model is asked once for each box that opens, and is given that box's text after its
+  last ending. That finishing asks for nothing again, and moves no unwritten box in the next frame.
 - That steering shows the same frames after 100,000 letters as at the start, and that backing out of
   them all retraces the way in.
-- That a step does no work for the letters that are out of view, apart from copying the text.
+- That a step does no work for the letters that are out of view, apart from copying the text,
+  and that finished messages take no work or memory.
 - That a simulated writer can write and correct any short word by pointer or by axis, even with
   weights of zero and any turn wait, and can back out to an empty text. The words are in an alphabet
-  of four letters.
+  of four letters. That it can finish several short messages in a row, by either.
 - That an axis which stays in a stretch steers as soon as the wait is over, that the other stretch
   starts a new wait, and that a crossing within the wait leaves the frame exactly as it was.
-- That bad alphabets and positions are refused, and that a step ends and doesn't panic.
+- That bad alphabets, endings and positions are refused, and that a step ends and doesn't panic.
 
 tests/watcher.tests checks the first four on every frame of generated journeys, with alphabets of 2
-to 27 letters, letters of several bytes, changing options and uneven timing. If a step ends against
-the root's edge and its two frames share no edge to measure by, it's held only to a speed limit.
-That takes a long step, or an `open_height` above 0.25.
+to 27 letters, letters of several bytes, changing options and uneven timing, with and without
+endings. If a step ends against the root's edge and its two frames share no edge to measure by, it's
+held only to a speed limit. That takes a long step, or an `open_height` above 0.25.
 
-The demo page is tested in a simulated browser that has no pointer, and hasn't been tried in a real one.
+The demo page is tested in a simulated browser that has no pointer, and hasn't been tried in a real
+one. So what Done and Clear do with a message is tested apart from the page.
