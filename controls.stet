@@ -47,7 +47,8 @@ fn from_middle(position: F64) -> F64 {
   claim if result < 0.55 { position < 0.775 }
 
   doubled = 2.0 * position.clamp(0.0, 1.0)
-  prove if position <= 0.225 { doubled <= 0.45 }
+
+  // Rounding keeps numbers in order, so none is carried past the boundary.
   prove if doubled <= 0.45 { doubled - 1.0 <= 0.45 - 1.0 }
   doubled - 1.0
 }

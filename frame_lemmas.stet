@@ -154,8 +154,6 @@ proof fn new_root_keeps_the_rules(
 
   new_root_keeps_the_tiling(boxes, before, root_depth, letters)
   written_are_renamed(boxes, before, root_depth)
-  prove are_written_under_the_crosshair(boxes)
-  prove are_written_along(boxes, rest)
   written_boxes_spell_the_path(boxes, rest, letters)
 }
 
@@ -170,7 +168,6 @@ proof fn new_root_keeps_the_tiling(
     root_depth <= before[0].depth
   claim fill_their_parents(boxes, letters)
 
-  prove every i in 1..boxes.size { boxes[i].depth > 0 }
   prove every i in 0..boxes.size {
     every j in i + 1..=boxes.size { holds_up_to(boxes, i, j) == holds_up_to(before, i, j) }
   }
@@ -181,8 +178,6 @@ proof fn written_boxes_spell_the_path(boxes: [LetterBox], path: [Level], letters
   claim is_spelled_after(boxes[0].depth, boxes, path, letters)
 
   spec inner = only_written(boxes[1..])
-  prove identical(only_written(boxes), [boxes[0]] + inner)
-  prove every i in 0..inner.size { identical(inner[i], only_written(boxes)[i + 1]) }
   letters_end_the_text(inner, path, letters)
 }
 
@@ -206,6 +201,4 @@ proof fn new_root_keeps_the_places(
 ) {
   require are_renamed(boxes, before, root_depth), are_placed_along(before, 0, path, outermost)
   claim are_placed_along(boxes, root_depth, path, outermost)
-
-  written_are_renamed(boxes, before, root_depth)
 }

@@ -284,8 +284,6 @@ fn finish(edit trail: Trail, in_view: [LetterBox]) -> Frame {
   finished = trail.finish()
   root_depth = in_view[0].depth - trail.anchor.depth
   boxes = in_view.map(box => box.with_root_at(root_depth))
-  prove are_renamed(boxes, in_view, root_depth)
-  prove new_root.goes_on_from(trail.path, earlier.path, root_depth)
   proof new_root_keeps_the_rules(boxes, in_view, trail, earlier, root_depth)
   Frame { text: written_text(trail.text, boxes), boxes, finished }
 }

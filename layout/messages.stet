@@ -17,10 +17,7 @@ pub fn messages_along(levels: [Level], letters: [Letter]) -> (List<Message>, Siz
   var messages = List<Message>(), text = "", depth = 0
   for index, level in levels {
     invariant text == last_message(levels[..index], letters)
-    invariant 0 <= depth <= index and has_no_ending(levels[depth..index], letters)
-    invariant depth == 0 or is_ending(levels[depth - 1], letters)
     invariant are_messages_of(messages, levels[..index], letters)
-    invariant are_messages_of(messages, levels[..depth], letters)
 
     letter = letters[level.letter]
     if letter.is_ending {

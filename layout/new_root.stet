@@ -1,9 +1,7 @@
 // Why what's left of a path is a path too, once an ending's box on it has become the root.
 import ./letter { Letter }
 import ./messages { has_no_ending }
-import ./path {
-  is_ending, is_linked, last_message, place_at, places_differ, spelled, text_begins_with_its_start,
-}
+import ./path { is_ending, is_linked, last_message, spelled }
 import ./trail { Level }
 
 // These levels as they are once the first is the root, and the text before it is gone.
@@ -72,19 +70,11 @@ pub proof fn message_is_shorter_after_an_ending(path: [Level], letters: [Letter]
 pub proof fn inner_texts_are_longer(path: [Level], depth: Int, letters: [Letter], next_id: Int) {
   require is_linked(path, letters, next_id), 0 <= depth <= path.size
   claim every level in path[depth..] { level.text_size >= spelled(path[..depth], letters).size }
-
-  prove every i in depth..path.size {
-    path[i].text_size >= spelled(path[..depth], letters).size
-  } by {
-    text_begins_with_its_start(path[..i], depth, letters)
-  }
 }
 
 pub proof fn ids_are_not_negative(path: [Level], letters: [Letter], next_id: Int) {
   require is_linked(path, letters, next_id)
-  claim every i in 0..path.size { path[i].opening.id >= 0 } by {
-    if i > 0 { places_differ(path, letters, next_id, 0, i) }
-  }
+  claim every i in 0..path.size { path[i].opening.id >= 0 }
 }
 
 pub proof fn rest_is_linked(
@@ -103,7 +93,6 @@ pub proof fn rest_is_linked(
 
   spec rest = from_new_root(path[depth..], finished_size)
   ids_are_not_negative(path, letters, next_id)
-  prove goes_on_from(rest, path, depth)
   prove every i in 0..rest.size {
     rest[i].text_size == spelled(rest[..i], letters).size
       and rest[i].message_size == last_message(rest[..i], letters).size

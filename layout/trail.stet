@@ -134,7 +134,6 @@ pub fn Trail.settle(edit self, take laid_out: Scene) {
   proof path_goes_on(@path, @openings.next_id, way, openings, @letters)
   prove every i in 0..way.size { is_reached(way[i], way[0], path) } by {
     way_is_followed(way, openings.by_place, @letters, 0, i)
-    prove path[depth..depth + i] == levels_along(way, openings.by_place, @letters)[0..i]
   }
 
   proof text_begins_with_its_start(@levels, depth, @letters)

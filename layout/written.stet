@@ -97,10 +97,7 @@ pub proof fn way_goes_on(
   spec way = written_of(done)
   opening_more_keeps_the_way(way, rest + [box], was_open, open, letters)
 
-  if box.is_written() {
-    prove every other in rest { not other.is_written() }
-    stack_has_at_most_one_written(children, letters.size)
-  }
+  if box.is_written() { stack_has_at_most_one_written(children, letters.size) }
 }
 
 proof fn opening_more_keeps_the_way(
