@@ -43,8 +43,10 @@ None.
   leaves out the boxes around one that fills the whole view, since that one hides them.
 - Endings are letters of the alphabet, and at least one letter isn't an ending. Naming one twice is
   the same as once. The same characters inside another letter end nothing.
-- A box's weights are asked for with the text after the last ending that leads to it, finished or not.
-- A step that makes the boxes grow, however little, finishes a message for each ending whose box then
-  fills the view, even if it already did. Until then an ending is a letter of the text like any other.
+- A box's weights are asked for with the text after the last ending that leads to it, finished or
+  not.
+- A step that makes the boxes grow, however little, finishes a message for each ending whose box
+  then fills the view, even if it already did. Until then an ending is a letter of the text like any
+  other.
 - The last finished ending's box becomes the root in that same frame. It then has no letter, and so
   doesn't say that it's an ending. The view is held at its edges from the next step on.

@@ -139,7 +139,8 @@ change each time or fail (proved.stet). frame_rules.stet has their exact words.
 Of every frame that `step` returns:
 - The boxes inside a box fill the part of it that's in view, exactly and in the alphabet's order.
   Only the view's top or bottom can hide a letter.
-- A box is marked as written just when it's drawn under the crosshair, and then it shows its children.
+- A box is marked as written just when it's drawn under the crosshair, and then it shows its
+  children.
 - The text is the letters of the boxes that the writer is in, inside the root: those around the
   frame's first box, and then each written box's, whole and in order.
 - A box is marked as an ending just when its letter was named as one.
@@ -158,14 +159,15 @@ From one step to the next:
 - A step with a finite position, whose model always gives the same good weights, is never refused.
 
 Of finishing:
-- The letters that a step leaves written are split into its finished messages and then its text, with
-  none lost, repeated or reordered. Each message is just the letters between its ending and the one
-  before. The next step goes on from the text alone, so it can't change a message or bring one back.
+- The letters that a step leaves written are split into its finished messages and then its text,
+  with none lost, repeated or reordered. Each message is just the letters between its ending and the
+  one before. The next step goes on from the text alone, so it can't change a message or bring one
+  back.
 - A step whose move counts as growth finishes every ending whose box then fills the view, and no
   other. Any other step finishes nothing. That this is just when the boxes grow is only tested.
 - Nothing is finished by a step with no time to steer, by `:absent`, by a pointer that's on the
-  crosshair or left of it, or by an axis that isn't between 0.225 and 0.775. That a pointer elsewhere
-  within `rest_radius` finishes nothing is only tested.
+  crosshair or left of it, or by an axis that isn't between 0.225 and 0.775. That a pointer
+  elsewhere within `rest_radius` finishes nothing is only tested.
 - The frame that finishes a message has the boxes that it would have had anyway, in the same places.
 
 Of the time that a step steers for:
