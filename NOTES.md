@@ -1,7 +1,15 @@
 # Notes
 
 ## Open questions
-None.
+1. Is it right that a box may use a larger even share than the one that's set? The ticket says that
+   at 0 the boxes simply follow the weights, but that breaks rule 2 for two kinds of weights. So the
+   rule is kept, and a box that has such weights raises its even share as far as it needs to:
+   - A letter with no weight would have no room. It gets what an even share of a millionth gives it,
+     which leaves its box's edges within the ticket's millionth. Reaching it takes about 20
+     doublings more than if all letters were alike.
+   - A letter with all the weight would fill its parent, and so nest without end, and the step would
+     never return. It gets what an even share of 0.001 gives it. That figure is my choice: a smaller
+     one makes such a model's steps slower in proportion.
 
 ## Rules that must always hold
 1. The boxes inside a box fill it exactly, with no gap or overlap, in the alphabet's order.
@@ -18,6 +26,9 @@ None.
 8. Each message that I finish is delivered exactly once, in order, with just the letters that I
    wrote. Nothing that I do afterward changes it or brings it back.
 9. Nothing is delivered while I'm resting or backing out.
+10. If I leave the even share alone, every frame is just as it was before there was such an option.
+11. Changing the even share moves no box that I can see.
+12. Inside one box, a likelier letter never gets less room than a less likely one.
 
 ## Other rules
 - Writing starts with no text, and with the root box just as tall as the view. The view can't zoom
@@ -32,7 +43,9 @@ None.
 - An alphabet has at least two letters, none empty and no two the same. A letter can be any text,
   and is written and removed whole.
 - If all the weights are zero, the letters share equally. A step fails if a weight is negative or
-  isn't finite, or if there isn't one for each letter.
+  isn't finite, or if there isn't one for each letter, even with an even share of 1.
+- A box divides its room by the even share of the step in which it opens, and keeps that for as long
+  as it keeps its weights. So the root keeps its own, and a change asks for no weights again.
 - A position outside the view or the axis counts as its nearest edge, and one that isn't finite
   fails the step.
 - The first step moves nothing. Nor does one whose time is earlier than the last, and later steps
