@@ -18,7 +18,7 @@ import ./layout/motion { Motion }
 import ./layout/new_root
 import ./layout/path { ends_path, spelled }
 import ./layout/scene { Placed, Scene }
-import ./layout/shares { Shares, is_weight }
+import ./layout/shares { Shares, is_weight, whole_box }
 import ./layout/span { Extent, view_height }
 import ./layout/tiling { inner_boxes_are_tiled, is_tiled }
 import ./layout/trail { Level, Start, Trail }
@@ -350,7 +350,7 @@ fn checked_shares(weights: [F64], letter_count: Int) -> Shares {
     fail StepError.bad_weight(index)
   }
 
-  Shares(weights)
+  Shares(weights, whole_box / 20)
 }
 
 fn describe(box: Placed, letters: [Letter]) -> LetterBox {

@@ -1,4 +1,4 @@
-import ./helpers { span_at }
+import ./helpers { span_at, usual_share }
 import ./span { view_height }
 
 const letters = ["a", "é"].map(text => Letter { text })
@@ -8,7 +8,7 @@ fn scene_of(span: Span, known: Openings, weights: [F64], edit asked: List<Text>)
   root = Placed { place: :root, span, depth: 0, text_size: 0, message_size: 0 }
   lay_out(root, "", known, letters, view_height * 2 / 5, text => {
     asked.push(text)
-    Shares(weights)
+    Shares(weights, usual_share)
   })
 }
 

@@ -1,9 +1,18 @@
 // How a box's height is shared among the letters that could come next.
 
-// Every letter gets at least 1/20 of an even share, so that there's something to steer toward.
-pub const even_share_divisor = 20
+// The part of a box that's shared evenly is counted in billionths, so that 0.05 is exact.
+pub const whole_box = 1_000_000_000
+pub type Billionths = Int where 0 <= it <= whole_box
 
-// Weights are rounded to whole numbers, of which the heaviest gets this one.
+// No letter has less room than this even share gives one with no weight, so that there's always
+// something to steer toward.
+const least_room_share = whole_box / 1_000_000
+
+// Nor has any more than this one gives a letter with all the weight. One that filled its parent
+// would nest without end, and so never be laid out.
+const most_room_share = whole_box / 1000
+
+// Weights are rounded to whole numbers, of which the heaviest gets at most this one.
 const heaviest = 1 << 32
 
 type Rounded = Int where 0 <= it <= heaviest
@@ -15,45 +24,47 @@ pub type Shares { pub readonly cuts: List<Int> } where cuts.size >= 2
 
   // Every letter has some room.
   claim every i in 1..@cuts.size {
-    (@cuts[i] - @cuts[i - 1]) * even_share_divisor * (@cuts.size - 1) >= @cuts[@cuts.size - 1]
+    (@cuts[i] - @cuts[i - 1]) * 1_000_000 * (@cuts.size - 1) >= @cuts[@cuts.size - 1]
   }
 
 pub fn is_weight(weight: F64) -> Bool { weight.is_finite() and weight >= 0.0 }
 
 // Only the ratios between weights matter. If they're all zero, the letters share equally.
-pub fn Shares.new(weights: [F64]) -> Shares {
-  require weights.size > 0, weights.all(is_weight)
-  claim result.count() == weights.size
+pub fn Shares.new(weights: [F64], even_share: Billionths) -> Shares {
+  require weights.size >= 2, weights.all(is_weight)
+  claim result.count() == weights.size and result.gives_each_letter(even_share)
 
-  Shares.of_rounded(rounded(weights))
+  Shares.of_rounded(rounded(weights, scale_for(even_share)), even_share)
+}
+
+// What the largest weight is rounded to. Once most of a box is shared evenly, the weights shrink
+// toward zero, since the reserve would otherwise have to grow without bound.
+fn scale_for(even_share: Billionths) -> Rounded {
+  weighed = whole_box - even_share
+  if even_share <= weighed { heaviest } else { heaviest * weighed / even_share }
 }
 
 // Dividing by the largest weight, and not by the sum, can't overflow.
-fn rounded(weights: [F64]) -> List<Rounded> {
+fn rounded(weights: [F64], scale: Rounded) -> List<Rounded> {
   var largest = 0.0
   for weight in weights { largest = max(largest, weight) }
-  if largest == 0.0 { return List<Rounded>.filled(weights.size, heaviest) }
+  if largest == 0.0 { return List<Rounded>.filled(weights.size, scale) }
 
   weights.map(weight => {
-    (weight / largest * F64(heaviest)).to_int(0, heaviest)
-      else panic("no weight exceeds the largest")
+    (weight / largest * F64(scale)).to_int(0, heaviest) else panic("no weight exceeds the largest")
   })
 }
 
-fn Shares.of_rounded(weights: [Rounded]) -> Shares {
-  require weights.size > 0
-  claim result.count() == weights.size
+fn Shares.of_rounded(weights: [Rounded], even_share: Billionths) -> Shares {
+  require weights.size >= 2
+  claim result.count() == weights.size and result.gives_each_letter(even_share)
 
   // A likelier letter never has a smaller part, and equally likely letters have equal ones.
   claim every i in 0..weights.size {
     every j in 0..weights.size { result.part(i) - result.part(j) == weights[i] - weights[j] }
   }
 
-  // Each letter gets this much on top of its weight.
-  count = weights.size
-  sum = weights.sum()
-  reserve = max(1, sum.ceil_div((even_share_divisor - 1) * count))
-
+  reserve = reserve_for(weights, even_share)
   var cuts: List<Int> = [0]
   for letter, weight in weights {
     invariant cuts.size == letter + 1 and cuts[0] == 0
@@ -63,8 +74,38 @@ fn Shares.of_rounded(weights: [Rounded]) -> Shares {
     cuts.push(cuts[letter] + weight + reserve)
   }
 
-  prove reserve * even_share_divisor * count >= cuts[count]
   Shares { cuts }
+}
+
+// What each letter gets on top of its weight. It's more than the even share asks for only if the
+// lightest letter, or all but the heaviest, would be left too little.
+fn reserve_for(weights: [Rounded], even_share: Billionths) -> Int {
+  require weights.size >= 2
+
+  (count, sum) = (weights.size, weights.sum())
+  least = weights.min() else panic("there are letters")
+  most = weights.max() else panic("there are letters")
+  for_the_lightest = even_part(sum, count, least_room_share) - least
+  for_the_others = even_part(sum, count, most_room_share) - (sum - most) / (count - 1)
+  max(even_part(sum, count, even_share), max(for_the_lightest, for_the_others))
+}
+
+// The least that can be added to each of `count` weights, so that the additions are `even_share` of
+// the new total.
+fn even_part(sum: Int, count: Int, even_share: Billionths) -> Int {
+  require count > 0, sum >= 0
+
+  if sum == 0 { return 1 }
+  in_all = sum.mul_div(even_share, whole_box - even_share, :ceiling)
+    else panic("the weights were scaled to leave room for this")
+  max(1, in_all.ceil_div(count))
+}
+
+// Whether each letter has at least its part of this even share.
+pub spec fn Shares.gives_each_letter(self, even_share: Int) -> Bool {
+  every letter in 0..@count() {
+    @part(letter) * @count() * whole_box >= @total() * even_share
+  }
 }
 
 // The number of letters.

@@ -6,7 +6,7 @@
 part span_lemmas
 
 import big { Integer }
-import ./shares { Shares, even_share_divisor }
+import ./shares { Shares, whole_box }
 
 // The view runs from 0 at its top to this at its bottom. An F64 holds any point in it exactly.
 pub const view_height = 1 << 48
@@ -143,15 +143,18 @@ pub proof fn cuts_are_in_order(box: Extent, shares: Shares) {
   }
 }
 
-// To within the one unit that rounding may take, every child has 1/20 of an even share.
-pub proof fn every_child_has_room(span: Span, shares: Shares, letter: Int) {
-  require 0 <= letter < shares.count(), span.length() >= 0
+// To within the one unit that rounding may take, every child has its part of the even share, and
+// at least a millionth of an equal part.
+pub proof fn every_child_has_room(span: Span, shares: Shares, letter: Int, even_share: Int) {
+  require 0 <= letter < shares.count(), span.length() >= 0, shares.gives_each_letter(even_share)
 
-  claim (span.child(shares, letter).length() + 1) * 20 * shares.count() > span.length()
+  spec room = (span.child(shares, letter).length() + 1) * shares.count()
+  claim room * whole_box > span.length() * even_share
+  claim room * 1_000_000 > span.length()
 
   spec (from, to, total) = (shares.cuts[letter], shares.cuts[letter + 1], shares.total())
-  spec divisor = even_share_divisor * shares.count()
-  room_survives_rounding(span.length(), from, to, total, divisor)
+  room_survives_rounding(span.length(), from, to, total, even_share, whole_box * shares.count())
+  room_survives_rounding(span.length(), from, to, total, 1, 1_000_000 * shares.count())
 }
 
 // Backing out of a box and going in again ends in the very same place.

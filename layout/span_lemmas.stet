@@ -9,9 +9,16 @@ spec fn between(length: Int, from: Int, to: Int, total: Int) -> Int {
   offset(length, to, total) - offset(length, from, total)
 }
 
-proof fn room_survives_rounding(length: Int, from: Int, to: Int, total: Int, divisor: Int) {
-  require length >= 0, total > 0, divisor > 0, (to - from) * divisor >= total
-  claim (between(length, from, to, total) + 1) * divisor > length
+proof fn room_survives_rounding(
+  length: Int,
+  from: Int,
+  to: Int,
+  total: Int,
+  share: Int,
+  divisor: Int,
+) {
+  require length >= 0, total > 0, divisor > 0, (to - from) * divisor >= total * share
+  claim (between(length, from, to, total) + 1) * divisor > length * share
 
   spec child = between(length, from, to, total)
   prove (child + 1) * total * divisor > length * (to - from) * divisor

@@ -1,4 +1,4 @@
-import ./helpers { span_at }
+import ./helpers { span_at, usual_share }
 import ./scene { lay_out }
 import ./shares { Shares }
 
@@ -7,8 +7,14 @@ const letters = ["a", "b", "c", "é"].map(text => Letter { text })
 // Moves the anchor, in a world where every box is cut in quarters.
 fn Trail.move_to(edit self, top: F64, bottom: F64) {
   Start { outermost, text, known } = @start_at(span_at(top, bottom))
-  laid_out =
-    lay_out(outermost, text, known, letters, view_height, _ => Shares([1.0, 1.0, 1.0, 1.0]))
+  laid_out = lay_out(
+    outermost,
+    text,
+    known,
+    letters,
+    view_height,
+    _ => Shares([1.0, 1.0, 1.0, 1.0], usual_share),
+  )
   @settle(laid_out)
 }
 

@@ -1,4 +1,4 @@
-import ./helpers { span_at }
+import ./helpers { span_at, usual_share }
 
 test "a box is written once it's under the crosshair and as tall as the view" {
   expect is_written(span_at(0.25, 1.25))
@@ -17,7 +17,7 @@ test "a box fills the view once it reaches all four sides" {
 }
 
 test "a box that only touches the view isn't visible" {
-  quarters = Shares([1.0, 1.0, 1.0, 1.0])
+  quarters = Shares([1.0, 1.0, 1.0, 1.0], usual_share)
   expect visible_letters(span_at(0.0, 1.0), quarters) == (0, 4)
   expect visible_letters(span_at(-1.0, 3.0), quarters) == (1, 2)
   expect visible_letters(span_at(-0.99, 3.01), quarters) == (0, 2)
