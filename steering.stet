@@ -18,7 +18,7 @@ import ./layout/motion { Motion }
 import ./layout/new_root
 import ./layout/path { ends_path, spelled }
 import ./layout/scene { Placed, Scene }
-import ./layout/shares { Shares, is_weight, whole_box }
+import ./layout/shares { Billionths, Shares, is_weight, whole_box }
 import ./layout/span { Extent, view_height }
 import ./layout/tiling { inner_boxes_are_tiled, is_tiled }
 import ./layout/trail { Level, Start, Trail }
@@ -33,6 +33,7 @@ pub type RestRadius = F64 where 0.0 <= it <= 0.25
 pub type OpenHeight = F64 where 0.001 <= it <= 1.0
 pub type LongestStep = Duration where 0s < it <= 500ms
 pub type TurnWait = Duration where 0s <= it <= 2s
+pub type EvenShare = F64 where 0.0 <= it <= 1.0
 
 pub data Options {
   // How many times a second the boxes double in size, when going straight in at full speed.
@@ -50,6 +51,10 @@ pub data Options {
   // An axis only slides or backs out once it has stayed this long in a turning stretch, so that it
   // can pass through one on its way to a stop, or back.
   turn_wait: TurnWait = 400ms,
+
+  // This much of a box's room is shared evenly among its letters, and the weights decide the rest.
+  // A box keeps the share that it opened with.
+  even_share: EvenShare = 0.05,
 }
 
 // A box to draw. Its edges are fractions of the view from the top left, cut off at the view's
@@ -236,8 +241,9 @@ pub fn Writer.step<E>(
   movement = @movement(input, now)
   Start { outermost, text, known } = @start_after(movement)
   open_height = in_units(@options.open_height)
+  even_share = in_billionths(@options.even_share)
   laid_out = scene.lay_out(outermost, text, known, @trail.letters, open_height, before => {
-    checked_shares(weights_after(before), @trail.letters.size)
+    checked_shares(weights_after(before), @trail.letters.size, even_share)
   })
 
   anchor = trail.find_anchor(laid_out.boxes)
@@ -337,7 +343,11 @@ fn in_units(height: OpenHeight) -> Int {
   (height * F64(view_height)).to_int() else panic("it's at most 1")
 }
 
-fn checked_shares(weights: [F64], letter_count: Int) -> Shares {
+fn in_billionths(share: EvenShare) -> Billionths {
+  (share * F64(whole_box)).round().to_int(0, whole_box) else panic("it's at most 1")
+}
+
+fn checked_shares(weights: [F64], letter_count: Int, even_share: Billionths) -> Shares {
   claim succeeds
     == (weights.size == letter_count and weights.all(weight => 0.0 <= weight < F64.infinity()))
   claim if succeeds { result.count() == letter_count }
@@ -350,7 +360,7 @@ fn checked_shares(weights: [F64], letter_count: Int) -> Shares {
     fail StepError.bad_weight(index)
   }
 
-  Shares(weights, whole_box / 20)
+  Shares(weights, even_share)
 }
 
 fn describe(box: Placed, letters: [Letter]) -> LetterBox {

@@ -1,7 +1,128 @@
 // The caller chooses how much of a box's room is shared evenly.
 import fnv
 import random
-import steering { Input, Writer }
+import steering { EvenShare, Frame, Input, LetterBox, Message, Options, StepError, Writer }
+
+const letters: List<Text> = ["a", "b", "c", "d"]
+
+type Session {
+  writer: Writer,
+  weights: List<F64> = [4.0, 3.0, 1.0, 0.0],
+  now: Duration = 0s,
+  requests: Int = 0,
+}
+
+fn Session.new(even_share: EvenShare) -> Session {
+  Session { writer: Writer(letters, Options { even_share }) }
+}
+
+fn Session.step(edit self, input: Input = :absent) -> Frame {
+  @now += 100ms
+  @writer.step(input, @now, _ => {
+    @requests += 1
+    @weights
+  })
+}
+
+// The text after each of these steps, which finish nothing.
+fn Session.hold(edit self, input: Input, count: Int) -> List<Text> {
+  List.filled_by(count, _ => {
+    frame = @step(input)
+    expect frame.finished.is_empty()
+    frame.text
+  })
+}
+
+fn repeated(text: Str, count: Int) -> List<Text> { List<Text>.filled(count, text) }
+
+fn first_letters(frame: Frame) -> List<LetterBox> { frame.boxes.filter(box => box.depth == 1) }
+
+fn letters_inside(frame: Frame, first_letter: Str) -> List<LetterBox> {
+  parent = frame.boxes.find_where(box => box.depth == 1 and box.letter == first_letter)
+    else panic("that letter is in view")
+  rest = frame.boxes[parent + 1..]
+  rest[..rest.find_where(box => box.depth == 1) else rest.size].filter(box => box.depth == 2)
+}
+
+fn check_edges(boxes: [LetterBox], top: F64, bottoms: [F64]) {
+  expect boxes.size == bottoms.size and (boxes[0].top - top).abs() < 1e-6
+  for index, box in boxes { expect (box.bottom - bottoms[index]).abs() < 1e-6 }
+}
+
+test "by default a twentieth of the room is shared evenly" {
+  var session = Session { writer: Writer(letters) }
+  check_edges(first_letters(session.step()), 0.0, [0.4875, 0.85625, 0.9875, 1.0])
+}
+
+test "the even share divides the boxes at every depth" {
+  var session = Session(0.2)
+  frame = session.step()
+  check_edges(first_letters(frame), 0.0, [0.45, 0.8, 0.95, 1.0])
+  check_edges(letters_inside(frame, "a"), 0.0, [0.2025, 0.36, 0.4275, 0.45])
+}
+
+test "at 1 all letters are alike, and the weights are still checked" {
+  var session = Session(1.0), refused = Session(1.0)
+  check_edges(first_letters(session.step()), 0.0, [0.25, 0.5, 0.75, 1.0])
+  refused.weights[2] = -1.0
+  expect refused.step() fails StepError.bad_weight(2)
+}
+
+test "at 0 the boxes follow the weights" {
+  var session = Session(0.0)
+  session.weights = [4.0, 3.0, 2.0, 1.0]
+  check_edges(first_letters(session.step()), 0.0, [0.4, 0.7, 0.9, 1.0])
+}
+
+test "a letter with no weight is written as soon as its even share allows" {
+  var session = Session(0.2)
+  _ = session.step()
+  input = Input.pointer(1.0, 0.99)
+
+  // The crosshair passes over "c" on its way.
+  expect session.hold(input, 21) == repeated("", 13) + repeated("c", 5) + repeated("", 3)
+  expect session.hold(input, 9) == repeated("d", 8) + ["db"]
+}
+
+test "a change applies only to the boxes that open afterward, and asks for no weights" {
+  var session = Session(0.2)
+  (first, requests) = (session.step(), session.requests)
+  session.writer.options.even_share = 1.0
+  expect session.step(:pointer(0.5, 0.5)) == first and session.requests == requests
+
+  _ = session.hold(:pointer(1.0, 0.975), 9)
+  frame = session.step(:pointer(1.0, 0.975))
+  check_edges(first_letters(frame).filter(box => box.letter == "c"), 0.275, [0.875])
+  check_edges(letters_inside(frame, "c"), 0.275, [0.545, 0.755, 0.845, 0.875])
+  check_edges(letters_inside(frame, "d")[..2], 0.875, [0.925, 0.975])
+}
+
+test "an ending has its even share like any letter" {
+  var session = Session {
+    writer: Writer.with_endings(["a", "b", "."], ["."], Options { even_share: 0.3 }),
+    weights: [3.0, 1.0, 0.0],
+  }
+
+  check_edges(first_letters(session.step()), 0.0, [0.625, 0.9, 1.0])
+  input = Input.pointer(1.0, 0.95)
+  expect session.hold(input, 16) == repeated("", 9) + repeated("b", 6) + [""]
+  expect session.hold(input, 5) == repeated(".", 3) + repeated(".a", 2)
+  frame = session.step(input)
+  expect frame.finished == [Message { text: "", ending: "." }] and frame.text == "a"
+}
+
+test "an even share is from 0 to 1" {
+  expect EvenShare.of(each(0.0, 1.0)) is not none
+  expect EvenShare.of(each(-0.01, 1.01, F64.nan())) is none
+}
+
+test "at 0, a step ends and shows every letter, even if one has all the weight" {
+  var session = Session(each(0.0, 1e-300, 1e-9))
+  session.weights = [1.0, 0.0, 0.0, 0.0]
+  frame = session.step()
+  check_edges(first_letters(frame), 0.0, [0.99925, 0.9995, 0.99975, 1.0])
+  expect frame.boxes.all(box => box.top < box.bottom)
+}
 
 // The hashes were recorded before there was such an option.
 test "if the even share is left alone, every frame is the same to the last bit" {

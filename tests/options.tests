@@ -28,6 +28,7 @@ test "the defaults are those in the README" {
     open_height: 0.1,
     longest_step: 100ms,
     turn_wait: 400ms,
+    even_share: 0.05,
   }
 }
 
