@@ -124,6 +124,48 @@ test "at 0, a step ends and shows every letter, even if one has all the weight" 
   expect frame.boxes.all(box => box.top < box.bottom)
 }
 
+type Device = pointer | axis
+
+// Aims at the innermost box on the way to `goal`, with a hand that's only good to a hundredth. An
+// axis keeps out of the turning stretches, where it would go in more slowly.
+fn aim(frame: Frame, goal: Str, device: Device) -> Input {
+  var target = frame.boxes[0]
+  for box in frame.boxes[1..] {
+    if box.depth <= target.depth or target.depth >= goal.size { break }
+    if box.depth == target.depth + 1 and goal[target.depth..].starts_with(box.letter) {
+      target = box
+    }
+  }
+
+  middle = (target.top + target.bottom) / 2.0
+  match device {
+    :pointer => :pointer(0.9, (100.0 * middle).round() / 100.0)
+    :axis => :axis((25.0 + 50.0 * middle).round().clamp(30.0, 70.0) / 100.0)
+  }
+}
+
+test "at 0, letters with no weight can be written and backed out of, even by an axis alone" {
+  var session = Session(0.0)
+  session.writer.options.speed = 5.0
+  session.weights = each([4.0, 0.0, 3.0, 0.0], [0.0, 0.0, 1.0, 0.0], [1.0, 0.0, 0.0, 0.0])
+  (goal, device) = (each("bd", "db"), each(Device.all))
+
+  // Each letter is 22 doublings in, and a step makes up to half of one.
+  var frame = session.step()
+  for _ in 0..120 {
+    if frame.text.starts_with(goal) { break }
+    frame = session.step(aim(frame, goal, device))
+  }
+
+  expect frame.text.starts_with(goal)
+  for _ in 0..120 {
+    if frame.boxes[0].left == 0.5 { break }
+    frame = session.step(if device == :axis { :axis(0.875) } else { :pointer(0.0, 0.5) })
+  }
+
+  expect frame.text == "" and frame.boxes[0].left == 0.5
+}
+
 // The hashes were recorded before there was such an option.
 test "if the even share is left alone, every frame is the same to the last bit" {
   (count, recorded) =

@@ -66,6 +66,14 @@ table Wait | turn_wait: Duration {
   longest  | 2s
 }
 
+table Evenness | even_share: F64 {
+  zero         | 0.0
+  usual        | 0.05
+  half         | 0.5
+  high         | 0.9
+  whole        | 1.0
+}
+
 table Gap  | time: Duration {
   smooth   | 16ms
   slow     | 90ms
@@ -80,6 +88,7 @@ data Leg {
   detail: Detail,
   patience: Patience,
   wait: Wait,
+  evenness: Evenness,
   control: Control,
   gaps: Gaps,
 }
@@ -88,12 +97,18 @@ type Gaps = List<Gap> where it.size <= 5
 type Legs = List<Leg> where it.size <= 8
 
 fn travel(edit watcher: Watcher, leg: Leg) {
+  // At 0 a model that's sure of the next letter nests thousands of boxes, which is too many to
+  // watch. even_share.tests steers through those.
+  may_be_sure = watcher.model == :certain or watcher.letters.size == 2
+  evenness = if may_be_sure and leg.evenness == :zero { Evenness.usual } else { leg.evenness }
+
   watcher.writer.options = Options {
     speed: leg.pace.speed,
     rest_radius: leg.hand.rest_radius,
     open_height: leg.detail.open_height,
     longest_step: leg.patience.longest_step,
     turn_wait: leg.wait.turn_wait,
+    even_share: evenness.even_share,
   }
 
   for gap in leg.gaps { watcher.step(input_of(leg.control), gap.time) }
@@ -164,7 +179,7 @@ test "the rules hold on long journeys with endings" {
 }
 
 fn wander(edit watcher: Watcher, seed: u64) {
-  var rng = random.new(seed)
+  var rng = random.new(seed), slider = random.new(seed + 1000)
   for _ in 0..60 {
     (x, y, position) = (rng.below(11), rng.below(11), rng.below(101))
     controls: List<Control> = [:pointer(x, y), :forward(y), :axis(position), :absent]
@@ -174,6 +189,7 @@ fn wander(edit watcher: Watcher, seed: u64) {
       detail: Detail.all[rng.below(4)],
       patience: Patience.all[rng.below(3)],
       wait: Wait.all[rng.below(4)],
+      evenness: Evenness.all[slider.below(5)],
       control: controls[rng.below(4)],
       gaps: List.filled_by(4, _ => Gap.all[rng.below(5)]),
     })

@@ -45,7 +45,7 @@ pub data Watcher {
   now: Duration = 0s,
   steps: List<Step> = [],
   requests: Int = 0,
-  answers: Map<Text, List<F64>> = Map(),  // The latest weights that were given for each box.
+  answers: Map<Text, Answer> = Map(),  // The latest for each box.
   text: Text = "",
   boxes: List<Named> = [],
   delivered: List<Message> = [],
@@ -91,6 +91,9 @@ pub fn Watcher.step(edit self, input: Input, time: Duration = 100ms) {
 
 data Request { text: Text, weights: List<F64> }
 
+// The weights that were given for a box, and the even share of that step.
+pub data Answer { weights: List<F64>, even_share: F64 }
+
 fn whole_text(messages: [Message]) -> Text {
   messages.map(message => message.text + message.ending).join("")
 }
@@ -116,9 +119,9 @@ fn Watcher.as_if_unfinished(self, frame: Frame) -> Frame {
 }
 
 fn Watcher.rename_answers(edit self, said: Str) {
-  var kept = Map<Text, List<F64>>()
-  for text, weights in @answers {
-    if text.strip_prefix(said) is some(rest) { kept[rest] = weights }
+  var kept = Map<Text, Answer>()
+  for text, answer in @answers {
+    if text.strip_prefix(said) is some(rest) { kept[rest] = answer }
   }
 
   @answers = kept
@@ -200,28 +203,44 @@ fn Watcher.check_nesting(self, boxes: [Named]) {
     expect first == 0 or parent.top == 0.0
     expect first + children.size == @letters.size or parent.bottom == 1.0
 
-    weights = @answers.get(named.text) else panic("an open box has been asked about")
+    answer = @answers.get(named.text) else panic("an open box has been asked about")
     var edge = parent.top
     for offset, child in children {
       letter = first + offset
       expect child.letter_index == letter and child.letter == @letters[letter]
       expect child.top == edge and child.bottom > edge
       edge = child.bottom
-      if parent.left > 0.0 { check_share(height(child) / height(parent), weights, letter) }
+      if parent.left > 0.0 { check_share(height(child) / height(parent), answer, letter) }
     }
 
     expect edge == parent.bottom
+    check_order(children, answer.weights[first..])
   }
 }
 
-fn check_share(share: F64, weights: [F64], letter: Int) {
-  even = 1.0 / F64(weights.size)
-  expect share > 0.05 * even - 1e-9
-
+fn check_share(share: F64, answer: Answer, letter: Int) {
+  (weights, even) = (answer.weights, 1.0 / F64(answer.weights.size))
   var sum = 0.0
   for weight in weights { sum += weight }
+
+  // These are the two limits in NOTES.md. No model here is nearly sure without being quite sure.
+  var even_share = answer.even_share
+  if weights.has(0.0) { even_share = max(even_share, 1e-6) }
+  if weights.count(weight => weight > 0.0) == 1 { even_share = max(even_share, 0.001) }
+
+  expect share > even_share * even - 1e-9
   likelihood = if sum == 0.0 { even } else { weights[letter] / sum }
-  expect (share - (0.95 * likelihood + 0.05 * even)).abs() < 1e-8
+  expect (share - ((1.0 - even_share) * likelihood + even_share * even)).abs() < 1e-8
+}
+
+// A likelier letter is never shorter, by more than the one unit that rounding an edge may take.
+fn check_order(children: [LetterBox], weights: [F64]) {
+  by_weight = List
+    .filled_by(children.size, index => (weights[index], height(children[index])))
+    .sorted_by(pair => pair)
+  for index in 1..by_weight.size {
+    expect by_weight[index].1 >= by_weight[index - 1].1 - 1.0 / F64(1 << 48)
+  }
 }
 
 fn check_text(boxes: [Named], text: Str) {
@@ -251,7 +270,12 @@ fn Watcher.check_requests(edit self, after: [Named], asked: [Request]) {
   }
 
   expect asked.map(request => request.text) == opened.map(text => @split_messages(text).1)
-  for index, text in opened { @answers[text] = asked[index].weights }
+  for index, text in opened {
+    @answers[text] = Answer {
+      weights: asked[index].weights,
+      even_share: @writer.options.even_share,
+    }
+  }
 }
 
 // The boxes around the first one are open too, though a frame leaves them out.
