@@ -1,5 +1,5 @@
 // A page to write in by steering. It passes the pointer, the time and English weights to a Writer.
-import steering { Frame, Input, Speed, Writer }
+import steering { EvenShare, Frame, Input, Options, Speed, Writer }
 import ./english
 import ./history { History }
 import ./picture
@@ -7,6 +7,7 @@ import ./picture
 var input = Input.absent
 var is_single_axis = false
 var speed = 1.5
+var even_share: F64 = Options {}.even_share
 var frame = Frame { boxes: [], text: "" }
 var history = History {}
 
@@ -19,6 +20,7 @@ task write {
     now = Duration.from_float_seconds(milliseconds / 1000.0)
       else panic("a frame's time is in range")
     writer.options.speed = Speed(@speed)
+    writer.options.even_share = EvenShare(@even_share)
 
     // A step that fails has changed nothing, so the next frame can simply try again.
     @frame = writer.step(@input, now, english.weights_after) catch error {
@@ -62,6 +64,21 @@ view Page() {
     <Boxes/>
     <label>"Speed" <input type="range" min="0.5" max="6" step="0.25" value={edit @speed}/></label>
     <label><input type="checkbox" checked={edit @is_single_axis}/> "Use a single axis"</label>
+    <label>
+      "Room for unlikely letters"
+      <input
+        type="range"
+        min="0"
+        max="1"
+        step="0.01"
+        value={edit @even_share}
+        aria-describedby="room-help"
+      />
+    </label>
+    <p id="room-help">
+      "More room makes rare letters easier to find, and likely ones slower to write. "
+      "The slider applies to boxes that open afterward."
+    </p>
   </main>
 }
 

@@ -28,3 +28,24 @@ test "the help explains both endings, which are in view from the start" with tes
   expect tab.texts(css("text.ending")) == ["Done", "Clear"]
   expect tab.count(role(:log, "Finished messages")) == 1 and tab.count(css("li")) == 0
 }
+
+const room = "Room for unlikely letters"
+
+test "the even share's slider covers the whole range, and says when it applies" with test_tabs {
+  tab = open_tab("/")
+  expect tab.value(room) == "0.05"
+  expect tab.attribute(room, "min") == "0" and tab.attribute(room, "max") == "1"
+  expect tab.has_text(css("p"), "The slider applies to boxes that open afterward.")
+}
+
+test "moving that slider leaves the boxes that are open as they were" with test_tabs {
+  tab = open_tab("/")
+  wait(100ms)
+  (labels, tiles) = (tab.texts(css("text")), tab.count(css("rect")))
+  expect not labels.has("z")
+  setting = each("0", "1")
+  tab.type(room, setting)
+  wait(100ms)
+  expect tab.value(room) == setting
+  expect tab.texts(css("text")) == labels and tab.count(css("rect")) == tiles
+}
