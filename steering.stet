@@ -344,13 +344,18 @@ fn in_units(height: OpenHeight) -> Int {
 }
 
 fn in_billionths(share: EvenShare) -> Billionths {
+  claim (F64(result) - share * 1e9).abs() < 0.51
+  claim if share == 0.05 { result * 20 == whole_box }
+
   (share * F64(whole_box)).round().to_int(0, whole_box) else panic("it's at most 1")
 }
 
 fn checked_shares(weights: [F64], letter_count: Int, even_share: Billionths) -> Shares {
   claim succeeds
     == (weights.size == letter_count and weights.all(weight => 0.0 <= weight < F64.infinity()))
-  claim if succeeds { result.count() == letter_count }
+  claim if succeeds {
+    result.count() == letter_count and result.gives_each_letter(even_share)
+  }
 
   if weights.size != letter_count {
     fail StepError.wrong_weight_count(letter_count, weights.size)

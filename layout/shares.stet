@@ -27,12 +27,24 @@ pub type Shares { pub readonly cuts: List<Int> } where cuts.size >= 2
     (@cuts[i] - @cuts[i - 1]) * 1_000_000 * (@cuts.size - 1) >= @cuts[@cuts.size - 1]
   }
 
+  // Every letter's box is smaller than its parent by at least 1/2000, so the nesting ends.
+  claim every i in 1..@cuts.size {
+    (@cuts[i] - @cuts[i - 1]) * 2000 <= @cuts[@cuts.size - 1] * 1999
+  }
+
 pub fn is_weight(weight: F64) -> Bool { weight.is_finite() and weight >= 0.0 }
 
 // Only the ratios between weights matter. If they're all zero, the letters share equally.
 pub fn Shares.new(weights: [F64], even_share: Billionths) -> Shares {
   require weights.size >= 2, weights.all(is_weight)
   claim result.count() == weights.size and result.gives_each_letter(even_share)
+
+  // Rule 12: a likelier letter never has a smaller part.
+  claim every i in 0..weights.size {
+    every j in 0..weights.size {
+      if weights[i] >= weights[j] { result.part(i) >= result.part(j) }
+    }
+  }
 
   Shares.of_rounded(rounded(weights, scale_for(even_share)), even_share)
 }
@@ -46,13 +58,47 @@ fn scale_for(even_share: Billionths) -> Rounded {
 
 // Dividing by the largest weight, and not by the sum, can't overflow.
 fn rounded(weights: [F64], scale: Rounded) -> List<Rounded> {
+  require weights.all(is_weight)
+  claim result.size == weights.size
+  claim every i in 0..weights.size {
+    every j in 0..weights.size {
+      if weights[i] >= weights[j] { result[i] >= result[j] }
+    }
+  }
+
   var largest = 0.0
-  for weight in weights { largest = max(largest, weight) }
+  for index, weight in weights {
+    invariant is_weight(largest) and every earlier in weights[..index] { earlier <= largest }
+
+    largest = max(largest, weight)
+  }
+
   if largest == 0.0 { return List<Rounded>.filled(weights.size, scale) }
 
-  weights.map(weight => {
-    (weight / largest * F64(scale)).to_int(0, heaviest) else panic("no weight exceeds the largest")
-  })
+  prove every i in 0..weights.size {
+    every j in 0..weights.size {
+      if weights[i] >= weights[j] {
+        scaled(weights[i], largest, scale) >= scaled(weights[j], largest, scale)
+      }
+    }
+  } by {
+    scaling_keeps_order(weights[j], weights[i], largest, scale)
+  }
+
+  weights.map(weight => scaled(weight, largest, scale))
+}
+
+fn scaled(weight: F64, largest: F64, scale: Rounded) -> Rounded {
+  (weight / largest * F64(scale)).to_int(0, heaviest) else panic("no weight exceeds the largest")
+}
+
+proof fn scaling_keeps_order(a: F64, b: F64, largest: F64, scale: Rounded) {
+  require 0.0 <= a <= largest, 0.0 <= b <= largest, 0.0 < largest < F64.infinity()
+  claim if a <= b { scaled(a, largest, scale) <= scaled(b, largest, scale) }
+
+  prove if a <= b { a / largest <= b / largest }
+  prove 0.0 <= a / largest <= 1.0 and 0.0 <= b / largest <= 1.0
+  prove if a <= b { a / largest * F64(scale) <= b / largest * F64(scale) }
 }
 
 fn Shares.of_rounded(weights: [Rounded], even_share: Billionths) -> Shares {
@@ -82,6 +128,16 @@ fn Shares.of_rounded(weights: [Rounded], even_share: Billionths) -> Shares {
 fn reserve_for(weights: [Rounded], even_share: Billionths) -> Int {
   require weights.size >= 2
 
+  spec total = weights.sum() + weights.size * result
+  claim result >= 1 and result * weights.size * whole_box >= total * even_share
+  claim every weight in weights { (weight + result) * 1_000_000 * weights.size >= total }
+  claim every weight in weights { (weight + result) * 2000 <= total * 1999 }
+
+  // From an even share of 0.001 up, it's no more than was asked for.
+  claim if even_share >= whole_box / 1000 {
+    result == even_part(weights.sum(), weights.size, even_share)
+  }
+
   (count, sum) = (weights.size, weights.sum())
   least = weights.min() else panic("there are letters")
   most = weights.max() else panic("there are letters")
@@ -94,11 +150,19 @@ fn reserve_for(weights: [Rounded], even_share: Billionths) -> Int {
 // the new total.
 fn even_part(sum: Int, count: Int, even_share: Billionths) -> Int {
   require count > 0, sum >= 0
+  claim result >= 1 and result * count * (whole_box - even_share) >= sum * even_share
+  claim result == 1 or (result - 1) * count * (whole_box - even_share) < sum * even_share
 
   if sum == 0 { return 1 }
   in_all = sum.mul_div(even_share, whole_box - even_share, :ceiling)
     else panic("the weights were scaled to leave room for this")
-  max(1, in_all.ceil_div(count))
+  for_each = in_all.ceil_div(count)
+
+  spec weighed = whole_box - even_share
+  prove (in_all - 1) * weighed < sum * even_share <= in_all * weighed
+  prove (for_each - 1) * count * weighed <= (in_all - 1) * weighed
+  prove for_each * count * weighed >= in_all * weighed
+  max(1, for_each)
 }
 
 // Whether each letter has at least its part of this even share.
