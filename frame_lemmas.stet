@@ -178,6 +178,8 @@ proof fn written_boxes_spell_the_path(boxes: [LetterBox], path: [Level], letters
   claim is_spelled_after(boxes[0].depth, boxes, path, letters)
 
   spec inner = only_written(boxes[1..])
+
+  // The written boxes inside the first have the path's last letters.
   letters_end_the_text(inner, path, letters)
 }
 

@@ -153,6 +153,8 @@ pub proof fn every_child_has_room(span: Span, shares: Shares, letter: Int, even_
   claim room * 1_000_000 > span.length()
 
   spec (from, to, total) = (shares.cuts[letter], shares.cuts[letter + 1], shares.total())
+
+  // Both bounds hold of the shares, and rounding costs each the same one unit.
   room_survives_rounding(span.length(), from, to, total, even_share, whole_box * shares.count())
   room_survives_rounding(span.length(), from, to, total, 1, 1_000_000 * shares.count())
 }

@@ -19,9 +19,6 @@ proof fn room_survives_rounding(
 ) {
   require length >= 0, total > 0, divisor > 0, (to - from) * divisor >= total * share
   claim (between(length, from, to, total) + 1) * divisor > length * share
-
-  spec child = between(length, from, to, total)
-  prove (child + 1) * total * divisor > length * (to - from) * divisor
 }
 
 proof fn one_height_fits(child: Int, length: Int, from: Int, to: Int, total: Int) {
@@ -30,12 +27,16 @@ proof fn one_height_fits(child: Int, length: Int, from: Int, to: Int, total: Int
 
   prove length * (to - from) <= child * total < (length + 1) * (to - from)
 
-  // The shorter parent's child isn't too tall, and the taller parent's isn't too short.
+  // The shorter parent's child isn't too tall.
   prove between(length, from, to, total) <= child
+
+  // The taller parent's isn't too short.
   prove between(length + 1, from, to, total) >= child
 
   // They differ by at most one unit, so they can't skip the height that's wanted.
   prove offset(length + 1, to, total) <= offset(length, to, total) + 1
+
+  // A taller parent can't move the child's top up.
   prove offset(length + 1, from, total) >= offset(length, from, total)
 }
 
