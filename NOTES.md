@@ -46,6 +46,7 @@
   isn't finite, or if there isn't one for each letter, even with an even share of 1.
 - A box divides its room by the even share of the step in which it opens, and keeps that for as long
   as it keeps its weights. So the root keeps its own, and a change asks for no weights again.
+- Rule 12 holds to within the rounding of an edge, which is 2^-48 of the view.
 - A position outside the view or the axis counts as its nearest edge, and one that isn't finite
   fails the step.
 - The first step moves nothing. Nor does one whose time is earlier than the last, and later steps

@@ -45,9 +45,9 @@ view, from its top left, and the crosshair is at (0.5, 0.5).
 
 - **`now`** is a Duration since any starting point.
 - **`weights_after(text)`** returns a weight of zero or more for each letter, on any scale. They
-  decide 95% of a box's room, and the rest is shared evenly. It's called when a box opens, and the
-  answer is kept while that box is open in the view or is part of the text, so your model may learn
-  as it goes. It may also fail, and then the step fails with the same failure.
+  decide all of a box's room but its `even_share`. It's called when a box opens, and the answer is
+  kept while that box is open in the view or is part of the text, so your model may learn as it
+  goes. It may also fail, and then the step fails with the same failure.
 - **`frame.boxes`** are in drawing order. Each runs from `top` to `bottom`, and from `left` to the
   view's right side. A letter is in **`frame.text`** while its box is under the crosshair.
 
@@ -76,15 +76,28 @@ Pass `Options` to `Writer`, or change `writer.options` between steps:
 | `open_height` | 0.1 | 0.001 to 1 | How tall a box is when its children appear |
 | `longest_step` | 100ms | up to 500ms | The most time that one step counts, however late it is |
 | `turn_wait` | 400ms | 0 to 2s | How long an axis stays in a turning stretch before it steers |
+| `even_share` | 0.05 | 0 to 1 | How much of a box's room is shared evenly among its letters |
 
 A value outside its range panics, so check one from a user first, as with `Speed.of(number)`.
+
+A letter's part of its parent is `(1 - even_share) * weight / total + even_share / letter_count`.
+- **Raise it** when rare letters are hard to find, as in spelling names, or when your model is often
+  wrong. At 1 all letters are alike, though the weights are still asked for and checked.
+- **Lower it** when your model is good, so that likely letters take less steering. Unlikely ones
+  then take more, and near 0 they're too thin to see until you've steered far in.
+- **A change applies to boxes that open afterward.** A box keeps its even share for as long as it
+  keeps its weights, so nothing moves. To set it for the first letters, do so before the first step.
+- **Below 0.001 there are two limits,** so that every letter can still be written. None gets less
+  than a millionth of an equal part, and none gets more than an even share of 0.001 gives a letter
+  with all the weight. A box whose weights would pass either limit uses a larger even share.
 
 A step's time follows the number of boxes in view. With 27 even letters it's about 30 µs, even
 100,000 letters into a passage, and each letter written keeps about 350 bytes. bench/main.stet
 measures the times. These put more boxes in view:
 - **A model that's sure of the next letter** nests about 45 open boxes, each with a child for every
   letter. That's 0.3 ms a step with 27 letters, but 25 ms if `open_height` is 0.001, and 80 ms with
-  5,000 letters. A larger `open_height` opens fewer.
+  5,000 letters. A larger `open_height` opens fewer. A smaller `even_share` nests more, up to 2,300
+  at 0.001 or less. That's 15 ms a step with 27 letters, and 4 s and 4 GB with 5,000.
 - **Going in exactly along the line between two boxes** writes a run of the alphabet's first or last
   letter, and keeps all of its boxes in view while it lasts. That's 0.2 ms a step after 100 in a
   row, and 6 ms after 1,000, growing with the square of the run.
@@ -149,9 +162,10 @@ From one step to the next:
 - A letter stays in the text if its box and those around it are still under the crosshair after the
   move, unless it goes into a finished message. The first whose box isn't is removed, with those
   after it.
-- The boxes of the letters that stay keep their shares, whatever the weights have become, and are
-  exactly where the move puts them. At the root's edges the view is held back, by no more than it
-  has to be. The move itself is only tested: its direction, its size, and that resting makes none.
+- The boxes of the letters that stay keep their shares, whatever the weights and the even share have
+  become, and are exactly where the move puts them. At the root's edges the view is held back, by no
+  more than it has to be. The move itself is only tested: its direction, its size, and that resting
+  makes none.
 - Each step that succeeds records its time for the next, even if it moved nothing.
 - A step that fails leaves the Writer exactly as it was, and that includes its stay.
 - The check on weights passes just those with one for each letter, finite and not negative. That a
@@ -177,18 +191,21 @@ Of the time that a step steers for:
 - The wait takes none of it from a pointer, from going in, or from any axis if `turn_wait` is 0.
 
 Of the layout's whole-number coordinates, which have no size limit:
-- Every letter gets at least 1/20 of an even share of its parent, whatever the weights, less a
-  rounding error of 2^-48 of the view. That a frame shows its unwritten boxes at that size is only
-  tested.
+- Whatever the weights, every letter gets at least its part of the even share that its parent was
+  divided by, and at least a millionth of an equal part. No letter gets more than 1999/2000.
+- Inside one box, a likelier letter never gets less than a less likely one.
+- Those two hold before an edge is rounded to 2^-48 of the view, and with the even share rounded to
+  a billionth. That a step divides by the `even_share` that's set, and that a frame shows its
+  unwritten boxes at those sizes, is only tested.
 - The box whose coordinates are moved always covers the view, so they have at least 48 bits.
 
 ## What's only tested
 - That boxes move as far as the pointer or axis, the time and the options say, and no further, even
   against the root's edges. That each option is followed across its range, and that a pause or a
   stall causes no jump.
-- That the boxes which aren't written stay put when the weights change.
-- That boxes are in proportion to their weights, reach as far left as their height says, and open at
-  `open_height`.
+- That the boxes which aren't written stay put when the weights or the even share change.
+- That boxes are sized by their weights and the even share of the step that opened their parent,
+  reach as far left as their height says, and open at `open_height`.
 - That the model is asked once for each box that opens, and is given that box's text after its
   last ending. That finishing asks for nothing again, and moves no unwritten box in the next frame.
 - That steering shows the same frames after 100,000 letters as at the start, and that backing out of
@@ -198,6 +215,8 @@ Of the layout's whole-number coordinates, which have no size limit:
 - That a simulated writer can write and correct any short word by pointer or by axis, even with
   weights of zero and any turn wait, and can back out to an empty text. The words are in an alphabet
   of four letters. That it can finish several short messages in a row, by either.
+- That letters with no weight can be written and backed out of at an even share of 0, by either.
+- That the default even share gives the same frames, to the last bit, as before it was an option.
 - That an axis which stays in a stretch steers as soon as the wait is over, that the other stretch
   starts a new wait, and that a crossing within the wait leaves the frame exactly as it was.
 - That bad alphabets, endings and positions are refused, and that a step ends and doesn't panic.
@@ -208,4 +227,5 @@ endings. If a step ends against the root's edge and its two frames share no edge
 held only to a speed limit. That takes a long step, or an `open_height` above 0.25.
 
 The demo page is tested in a simulated browser that has no pointer, and hasn't been tried in a real
-one. So what Done and Clear do with a message is tested apart from the page.
+one. So what Done and Clear do with a message is tested apart from the page. Nor can those tests open
+a box after moving the even share's slider, so they only show that it moves none that's open.
