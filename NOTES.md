@@ -3,7 +3,8 @@
 ## Open questions
 1. Is it right that a box may use a larger even share than the one that's set? The ticket says that
    at 0 the boxes simply follow the weights, but that breaks rule 2 for two kinds of weights. So the
-   rule is kept, and a box that has such weights raises its even share as far as it needs to:
+   rule is kept, and a box that has such weights, or very nearly, raises its even share as far as it
+   needs to. That never happens from 0.001 up.
    - A letter with no weight would have no room. It gets what an even share of a millionth gives it,
      which leaves its box's edges within the ticket's millionth. Reaching it takes about 20
      doublings more than if all letters were alike.

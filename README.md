@@ -227,5 +227,5 @@ endings. If a step ends against the root's edge and its two frames share no edge
 held only to a speed limit. That takes a long step, or an `open_height` above 0.25.
 
 The demo page is tested in a simulated browser that has no pointer, and hasn't been tried in a real
-one. So what Done and Clear do with a message is tested apart from the page. Nor can those tests open
-a box after moving the even share's slider, so they only show that it moves none that's open.
+one. So what Done and Clear do with a message is tested apart from the page. Those tests can't open a
+box after moving the even share's slider, so they only show that the open ones keep their labels.
