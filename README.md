@@ -145,59 +145,60 @@ Steering on into an ending by mistake does finish the message, and that can't be
 ending's weight modest.
 
 ## What's proved
-These hold for calls that return, with any alphabet, options and length of text. Those about `step`
-are proved for weights that come from a table or from a list of answers, which may hold any numbers,
-change each time or fail (proved.stet). frame_rules.stet has their exact words.
+These hold with any alphabet, options and length of text, whenever a call returns. That it does
+return, and doesn't hang or panic, is only tested. The proofs of `step` take its weights from a
+table or a list of answers, which may hold any numbers, change each time or fail (proved.stet).
+frame_rules.stet has their exact words.
 
-Of every frame that `step` returns:
+Of every frame:
 - The boxes inside a box fill the part of it that's in view, exactly and in the alphabet's order.
   Only the view's top or bottom can hide a letter.
 - A box is marked as written just when it's drawn under the crosshair, and then it shows its
   children.
-- The text is the letters of the boxes that the writer is in, inside the root: those around the
-  frame's first box, and then each written box's, whole and in order.
+- The text is the letters of the boxes that the writer is in, whole and in order. That includes the
+  boxes around the frame's first box, back to the root.
 - A box is marked as an ending just when its letter was named as one.
 
-From one step to the next:
-- A letter stays in the text if its box and those around it are still under the crosshair after the
-  move, unless it goes into a finished message. The first whose box isn't is removed, with those
-  after it.
-- The boxes of the letters that stay keep their shares, whatever the weights and the even share have
-  become, and are exactly where the move puts them. At the root's edges the view is held back, by no
-  more than it has to be. The move itself is only tested: its direction, its size, and that resting
-  makes none.
-- Each step that succeeds records its time for the next, even if it moved nothing.
-- A step that fails leaves the Writer exactly as it was, and that includes its stay.
+From one step to the next. Each step makes a **move**, which zooms and slides the boxes. These say
+what follows from it. The move itself is only tested: its direction, its size, and that resting or
+waiting makes none.
+- A letter stays in the text while its box and those around it are under the crosshair, unless it
+  goes into a finished message. Once its box isn't, it's removed, with the letters after it.
+- The box of a letter that stays keeps the same part of its parent, whatever the weights and the
+  even share have become, and is exactly where the move puts it. At the root's edges the view is
+  held back, by no more than it has to be.
+- However long the text is, positions are kept to 2^-48 of the view.
+- A step that fails leaves the Writer exactly as it was, and that includes its turn wait.
 - The check on weights passes just those with one for each letter, finite and not negative. That a
   step fails with the check's refusal is only tested.
 - A step with a finite position, whose model always gives the same good weights, is never refused.
 
+Of the time that a step steers for:
+- It's never more than `longest_step`, or than the time since the last step that succeeded, even if
+  that one moved nothing.
+- It's zero while an axis that came from going in, a stop or a pointer has stayed in the turning
+  stretches for no longer than `turn_wait`.
+- The wait takes none of it from a pointer, from going in, or from any axis if `turn_wait` is 0.
+
 Of finishing:
 - The letters that a step leaves written are split into its finished messages and then its text,
   with none lost, repeated or reordered. Each message is just the letters between its ending and the
-  one before. The next step goes on from the text alone, so it can't change a message or bring one
-  back.
-- A step whose move counts as growth finishes every ending whose box then fills the view, and no
-  other. Any other step finishes nothing. That this is just when the boxes grow is only tested.
-- Nothing is finished by a step with no time to steer, by `:absent`, by a pointer that's on the
+  one before. Later steps can't change a message or bring one back.
+- A step that goes in finishes every ending whose box then fills the view, and no other. Any other
+  step finishes nothing. That a step counts as going in just when the boxes grow is only tested.
+- Nothing is finished by a step that steers for no time, by `:absent`, by a pointer that's on the
   crosshair or left of it, or by an axis that isn't between 0.225 and 0.775. That a pointer
   elsewhere within `rest_radius` finishes nothing is only tested.
 - The frame that finishes a message has the boxes that it would have had anyway, in the same places.
 
-Of the time that a step steers for:
-- It's never more than the time since the last step, or than `longest_step`.
-- It's zero while an axis that came from going in, a stop or a pointer has been in the turning
-  stretches for no longer than `turn_wait`. That no box then moves is only tested.
-- The wait takes none of it from a pointer, from going in, or from any axis if `turn_wait` is 0.
-
-Of the layout's whole-number coordinates, which have no size limit:
-- Whatever the weights, every letter gets at least its part of the even share that its parent was
-  divided by, and at least a millionth of an equal part. No letter gets more than 1999/2000.
-- Inside one box, a likelier letter never gets less than a less likely one.
-- Those two hold before an edge is rounded to 2^-48 of the view, and with the even share rounded to
-  a billionth. That a step divides by the `even_share` that's set, and that a frame shows its
-  unwritten boxes at those sizes, is only tested.
-- The box whose coordinates are moved always covers the view, so they have at least 48 bits.
+Of each letter's room. These are proved of the function that divides a box, for any weights and even
+share that it's given, with the even share rounded to a billionth and before the edges are rounded.
+That a step gives it your model's weights and your `even_share`, and that a frame shows its
+unwritten boxes at those sizes, is only tested.
+- Every letter gets at least its part of the even share, and at least a millionth of an equal part.
+  No letter gets more than 1999/2000 of its parent.
+- A likelier letter never gets less room than a less likely one. That it gets more, as the formula
+  above says, is only tested.
 
 ## What's only tested
 - That boxes move as far as the pointer or axis, the time and the options say, and no further, even
