@@ -8,6 +8,7 @@ fn even(_text: Str) -> List<F64> { [1.0, 1.0, 1.0, 1.0] }
 
 type Session {
   writer: Writer,
+  weights: List<F64> = even(""),
   now: Duration = 0s,
   frame: Frame = Frame { boxes: [], text: "" },
   asked: List<Text> = [],  // Every text that the weights have been asked for.
@@ -23,16 +24,16 @@ fn Session.new(alphabet: [Text] = letters, options: Options = Options {}) -> Ses
 fn Session.step(edit self, input: Input, time: Duration = 70ms) {
   @frame = @writer.step(input, @now + time, text => {
     @asked.push(text)
-    even(text)
+    @weights
   })
 
   @now += time
 }
 
 // Takes steps that finish nothing, and returns the text after each.
-fn Session.hold(edit self, input: Input, count: Int) -> List<Text> {
+fn Session.hold(edit self, input: Input, count: Int, time: Duration = 70ms) -> List<Text> {
   List.filled_by(count, _ => {
-    @step(input)
+    @step(input, time)
     expect @frame.finished.is_empty()
     copy @frame.text
   })
@@ -158,11 +159,11 @@ test "a step that fails finishes nothing, and the message is finished once when 
   _ = session.hold(toward_b, 1)
 }
 
-// The ending's box fills the view, though no step that went in has left it so.
-fn slid_into_an_ending() -> Session {
+// The ending's box fills the view, though no step that headed in has left it so.
+fn slid_into_an_ending(x: F64 = 0.5) -> Session {
   var session = Session()
   expect session.hold(:pointer(1.0, 0.35), 36).last() == "bb"
-  expect session.hold(:pointer(0.5, 1.0), 40).last() == "b."
+  expect session.hold(:pointer(x, 1.0), 40).last() == "b."
   expect session.is_filled_by_a_stop()
   session
 }
@@ -208,6 +209,58 @@ test "an axis where it only slides finishes nothing, and a little nearer its mid
   expect session.frame.finished.is_empty() and session.is_filled_by_a_stop()
   session.step(:axis(going_in), 10ms)
   expect session.frame.finished == [b_by_stop]
+}
+
+test "a pointer that's all but sliding leaves an ending in the text, to be backed out of" {
+  var session = slid_into_an_ending(x: 0.501)
+  expect session.hold(:pointer(0.0, 0.5), 60).last() == ""
+}
+
+test "heading in finishes an ending that was slid into, right up to a tie" {
+  var session = slid_into_an_ending(x: 0.501)
+  session.step(
+    each(
+      Input.pointer(1.0, 0.5),
+      Input.pointer(0.55, 0.5),
+      Input.pointer(0.75, each(0.75, 0.25)),
+      Input.pointer(1.2, each(1.5, -0.5)),
+      Input.axis(each(0.3, 0.7)),
+    )
+  )
+
+  expect session.frame.finished == [b_by_stop] and session.frame.text == ""
+}
+
+test "a pointer that's further up or down than right finishes nothing" {
+  var session = slid_into_an_ending(x: 0.501)
+  (x, y) = each((0.75, 0.76), (0.75, 0.24), (0.99, 1.0))
+  expect session.hold(:pointer(x, y), 1) == ["b."] and session.is_filled_by_a_stop()
+}
+
+// An axis that slides up then runs into the ending.
+fn with_the_ending_on_top() -> Session {
+  var session = Session {
+    writer: Writer.with_endings([".", "a", "b"], ["."]),
+    weights: [1.0, 1.0, 1.0],
+  }
+
+  session.step(:absent, 0s)
+  session
+}
+
+test "an axis in a turning stretch leaves an ending in the text, until it heads in" {
+  var session = with_the_ending_on_top()
+  (position, count) = each((0.25, 43), (0.29, 19))
+  expect session.hold(:axis(position), count, 100ms).last() == "."
+  session.step(:axis(0.5), 100ms)
+  expect session.frame.finished == [Message { text: "", ending: "." }]
+}
+
+test "an axis at the edge of heading in finishes a message by itself" {
+  var session = with_the_ending_on_top()
+  _ = session.hold(:axis(0.3), 12, 100ms)
+  session.step(:axis(0.3), 100ms)
+  expect session.frame.finished == [Message { text: "", ending: "." }]
 }
 
 test "one step can finish several messages, and returns the oldest first" {
