@@ -41,6 +41,19 @@ pub spec fn may_go_in(input: Input) -> Bool {
   }
 }
 
+// Whether a pointer is at least as far right of the crosshair as it's above or below it, give or
+// take `slack`, or an axis is between the turning stretches.
+pub spec fn is_heading_in(input: Input, slack: F64) -> Bool {
+  match input {
+    :pointer(x, y) => x.clamp(0.0, 1.0) - 0.5 + slack >= (y.clamp(0.0, 1.0) - 0.5).abs()
+    :axis(position) => 0.3 <= position <= 0.7
+    :absent => false
+  }
+}
+
+// A pointer that's this near to a tie may count as heading in.
+pub const tie_slack = 1e-15
+
 fn from_middle(position: F64) -> F64 {
   claim if result > 0.0 { position > 0.5 }
   claim if result > -0.55 { position > 0.225 }

@@ -8,7 +8,7 @@ pub module
 
 part frame_rules, frame_lemmas
 
-import ./controls { Stay, may_go_in, no_stay }
+import ./controls { Stay, is_heading_in, may_go_in, no_stay, tie_slack }
 import ./layout/backing_out {
   follow, is_reached, keeps_what_is_still_written, part_after, still_written,
 }
@@ -223,6 +223,7 @@ pub fn Writer.step<E>(
   }
 
   // Nothing is delivered to someone who's waiting, sliding, backing out or stopped.
+  claim if succeeds and not result.finished.is_empty() { is_heading_in(input, tie_slack) }
   claim if succeeds and not result.finished.is_empty() {
     may_go_in(input) and (old self).steering_time(input, now) > 0s
   }

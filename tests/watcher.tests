@@ -152,8 +152,7 @@ fn Watcher.check_finishing(self, boxes: [Named], input: Input, finished: [Messag
   }
 
   options = @writer.options
-  has_grown = steered(input, options.rest_radius, doublings_in_last(@steps, options)).scale > 1.0
-  if has_grown {
+  if steered(input, options.rest_radius, doublings_in_last(@steps, options)).heads_in() {
     expect finished == @split_messages(boxes[0].text).0
   } else {
     expect finished.is_empty()
