@@ -26,8 +26,10 @@
 7. If I cross a turning stretch within the wait, that crossing moves no box and changes no letter.
 8. Each message that I finish is delivered exactly once, in order, with just the letters that I
    wrote. Nothing that I do afterward changes it or brings it back.
-9. Nothing is delivered while I'm resting or backing out.
-10. If I leave the even share alone, every frame is just as it was before there was such an option.
+9. Nothing is delivered unless I'm heading in, so never while I'm sliding, resting or backing out. I
+   can still finish any message with a pointer or an axis alone.
+10. If I leave the even share alone, every frame is just as it was before there was such an option,
+    except where rule 9 keeps a message from being finished.
 11. Changing the even share moves no box that I can see.
 12. Inside one box, a likelier letter never gets less room than a less likely one.
 
@@ -60,8 +62,8 @@
   the same as once. The same characters inside another letter end nothing.
 - A box's weights are asked for with the text after the last ending that leads to it, finished or
   not.
-- A step that makes the boxes grow, however little, finishes a message for each ending whose box
-  then fills the view, even if it already did. Until then an ending is a letter of the text like any
-  other.
+- A step that heads in and makes the boxes grow, however little, finishes a message for each ending
+  whose box then fills the view, even if it already did. Until then an ending is a letter of the
+  text like any other, however many letters or endings follow it.
 - The last finished ending's box becomes the root in that same frame. It then has no letter, and so
   doesn't say that it's an ending. The view is held at its edges from the next step on.

@@ -40,7 +40,7 @@ view, from its top left, and the crosshair is at (0.5, 0.5).
 | Input | What it does |
 |-|-|
 | `:pointer(x, y)` | Right of the crosshair goes in, toward the box that's pointed at. Left backs out. Further is faster, and on the crosshair it stops. |
-| `:axis(position)` | From 0.3 to 0.7 goes in, aiming from the view's top to its bottom. Further out, after the turn wait, it slides up or down, then backs out, most quickly at 0.1 to 0.15 and 0.85 to 0.9. The last 0.05 at each end stops. |
+| `:axis(position)` | From 0.3 to 0.7 goes in, aiming from the view's top to its bottom. Further out, after the turn wait, it slides up or down, going in less and less as far as 0.225 and 0.775. Then it backs out, most quickly at 0.1 to 0.15 and 0.85 to 0.9. The last 0.05 at each end stops. |
 | `:absent` | Nothing moves. |
 
 - **`now`** is a Duration since any starting point.
@@ -132,17 +132,24 @@ they all are. An ending is placed and weighed like any letter, and its boxes hav
 holds the next message's first letters, so `weights_after` is given only the text after the last
 ending, whether or not that's been finished.
 
-A message is finished by a step that makes the boxes grow, and leaves an ending's box **filling the
-view**: covering it from top to bottom, and at least twice as tall. Sliding, backing out, resting and
-waiting finish nothing. Until then the ending is part of `frame.text`, and backing out removes it, so
-go by `frame.finished` and don't watch the text.
+A message is finished by a step that **heads in**, makes the boxes grow, and leaves an ending's box
+**filling the view**: covering it from top to bottom, and at least twice as tall.
+- A pointer heads in when it's at least as far right of the crosshair as it's above or below it. A
+  position outside the view counts as its nearest edge first. An exact tie heads in, and one within
+  rounding may go either way.
+- An axis heads in from 0.3 to 0.7, both included.
+
+Any other input finishes nothing, even if it makes the boxes grow as it slides. Until it's finished
+the ending is part of `frame.text`, and backing out removes it, so go by `frame.finished` and don't
+watch the text.
 - **`frame.finished`** has each message that the step finished, oldest first, as its `text` and its
   `ending`. The text may be empty. No other frame has that message, so look at every frame.
 - In that frame the last ending's box becomes the root, and no box moves. The text and the depths
   count from it, and backing out stops there. The Writer keeps nothing of finished messages.
 
-Steering on into an ending by mistake does finish the message, and that can't be undone. So keep an
-ending's weight modest.
+Heading in finishes an ending that fills the view, however the writer got there, and that can't be
+undone. So someone who has slid into one by mistake has to back out or slide away before heading in
+again. Keep an ending's weight modest.
 
 ## What's proved
 These hold with any alphabet, options and length of text, whenever a call returns. That it does
@@ -184,11 +191,13 @@ Of finishing:
 - The letters that a step leaves written are split into its finished messages and then its text,
   with none lost, repeated or reordered. Each message is just the letters between its ending and the
   one before. Later steps can't change a message or bring one back.
-- A step that goes in finishes every ending whose box then fills the view, and no other. Any other
-  step finishes nothing. That a step counts as going in just when the boxes grow is only tested.
-- Nothing is finished by a step that steers for no time, by `:absent`, by a pointer that's on the
-  crosshair or left of it, or by an axis that isn't between 0.225 and 0.775. That a pointer
-  elsewhere within `rest_radius` finishes nothing is only tested.
+- Nothing is finished unless the input heads in. This and the next leave out a pointer that's within
+  10^-15 of a tie. That a tie heads in is only tested.
+- A step that heads in, and whose move counts as growth, finishes every ending whose box then fills
+  the view, and no other. A move that doesn't count as growth finishes nothing. That it counts just
+  when the boxes grow is only tested.
+- Nothing is finished by a step that steers for no time, or by a pointer that's on the crosshair.
+  That one elsewhere within `rest_radius` finishes nothing is only tested.
 - The frame that finishes a message has the boxes that it would have had anyway, in the same places.
 
 Of each letter's room. These are proved of the function that divides a box, for any weights and even

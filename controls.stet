@@ -41,6 +41,22 @@ pub spec fn may_go_in(input: Input) -> Bool {
   }
 }
 
+// Whether the input may finish a message. Some others make the boxes grow too, but mostly slide.
+internal fn Input.heads_in(self) -> Bool {
+  require @is_finite()
+  claim if is_heading_in(self, -tie_slack) { result }
+  claim if result { is_heading_in(self, tie_slack) }
+
+  match self {
+    :pointer(x, y) => is_between_the_diagonals(x.clamp(0.0, 1.0), y.clamp(0.0, 1.0))
+    :axis(position) => 0.3 <= position <= 0.7
+    :absent => false
+  }
+}
+
+// Measuring from the crosshair would round some ties, such as (0.7, 0.3), to the outside.
+fn is_between_the_diagonals(x: F64, y: F64) -> Bool { y <= x and x + y >= 1.0 }
+
 // Whether a pointer is at least as far right of the crosshair as it's above or below it, give or
 // take `slack`, or an axis is between the turning stretches.
 pub spec fn is_heading_in(input: Input, slack: F64) -> Bool {
@@ -51,7 +67,7 @@ pub spec fn is_heading_in(input: Input, slack: F64) -> Bool {
   }
 }
 
-// A pointer that's this near to a tie may count as heading in.
+// The claims leave it open whether a pointer that's this near to a tie heads in.
 pub const tie_slack = 1e-15
 
 fn from_middle(position: F64) -> F64 {

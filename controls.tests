@@ -38,6 +38,13 @@ test "a small move along the axis never makes a large change of heading" {
   }
 }
 
+test "a pointer on either diagonal heads in, and one just left of it doesn't" {
+  for percent in 0..=100 {
+    (x, y) = (F64(max(percent, 100 - percent)) / 100.0, F64(percent) / 100.0)
+    expect Input.pointer(x, y).heads_in() and not Input.pointer(x - 1e-12, y).heads_in()
+  }
+}
+
 test "no input heads faster than full speed" (input: Input) {
   if not input.is_finite() { return }
   heading = input.heading(each(0.0, 0.25))

@@ -188,8 +188,9 @@ fn checked_alphabet(letters: [Text]) -> List<Letter> fails AlphabetError {
 // and on any scale. It's called once for each box that opens, and if it fails, so does the step.
 // The text is only what comes after the last ending that leads to the box.
 //
-// A step that makes the boxes grow, and leaves an ending's box filling the view, finishes the
-// message that leads to it. That box is then the root.
+// A step that heads in, makes the boxes grow and leaves an ending's box filling the view finishes
+// the message that leads to it. That box is then the root. A pointer heads in when it's at least as
+// far right of the crosshair as it's above or below it, and an axis does from 0.3 to 0.7.
 pub fn Writer.step<E>(
   edit self,
   input: Input,
@@ -228,13 +229,13 @@ pub fn Writer.step<E>(
     may_go_in(input) and (old self).steering_time(input, now) > 0s
   }
 
-  // The endings that are finished are those that fill the view, if the boxes grew.
+  // The endings that are finished are those that fill the view, if it headed in and the boxes grew.
   claim if succeeds { result.finished.is_empty() or is_filling(result.boxes[0]) }
   claim if succeeds {
-    if (old self).movement(input, now).makes_boxes_grow {
-      no_ending_fills_the_view(result.boxes, @trail.path, @trail.letters)
-    } else {
+    if not (old self).movement(input, now).makes_boxes_grow {
       result.finished.is_empty()
+    } else if is_heading_in(input, -tie_slack) {
+      no_ending_fills_the_view(result.boxes, @trail.path, @trail.letters)
     }
   }
 
@@ -256,7 +257,7 @@ pub fn Writer.step<E>(
   @whole_path = proof_only(@trail.path)
   @stay = @stay.after(input, @elapsed(now))
   @last_time = now
-  if movement.makes_boxes_grow and @trail.is_in_an_ending() {
+  if input.heads_in() and movement.makes_boxes_grow and @trail.is_in_an_ending() {
     frame = finish(edit @trail, boxes)
     proof new_root_keeps_the_places(
       frame.boxes,

@@ -201,13 +201,13 @@ test "nor does a step that heads in but has no time or speed to, or one that's o
   expect session.frame.finished.is_empty() and session.is_filled_by_a_stop()
 }
 
-test "an axis where it only slides finishes nothing, and a little nearer its middle it does" {
+test "an axis in a turning stretch finishes nothing, and a little nearer its middle it does" {
   var session = slid_into_an_ending()
   session.writer.options.turn_wait = 0s
-  (sliding, going_in) = each((0.225, 0.226), (0.775, 0.774))
-  session.step(:axis(sliding), 10ms)
+  (turning, heading_in) = each((each(0.225, 0.226, 0.2999), 0.3), (each(0.775, 0.774, 0.7001), 0.7))
+  session.step(:axis(turning), 10ms)
   expect session.frame.finished.is_empty() and session.is_filled_by_a_stop()
-  session.step(:axis(going_in), 10ms)
+  session.step(:axis(heading_in), 10ms)
   expect session.frame.finished == [b_by_stop]
 }
 
