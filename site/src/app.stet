@@ -53,7 +53,13 @@ view Page() {
       "Steer into "
       <strong>"Done"</strong>
       " until it fills the view to add your message to the list, or into "
-      <strong>"Clear"</strong> " to discard it."
+      <strong>"Clear"</strong> " to discard it. "
+      if @is_single_axis {
+        "To finish, keep near the middle."
+      } else {
+        "To finish, point to the right."
+      }
+      " Sliding up or down never finishes a message."
     </p>
     <div class="said" role="log" aria-label="Finished messages">
       <ol>

@@ -29,6 +29,14 @@ test "the help explains both endings, which are in view from the start" with tes
   expect tab.count(role(:log, "Finished messages")) == 1 and tab.count(css("li")) == 0
 }
 
+test "the help says how to finish, with either input" with test_tabs {
+  tab = open_tab("/")
+  expect tab.has_text(css("p"), "discard it. To finish, point to the right. Sliding up or down")
+  tab.click("Use a single axis")
+  expect tab.has_text(css("p"), "discard it. To finish, keep near the middle. Sliding up or down")
+  expect not tab.has_text(css("p"), "to the right")
+}
+
 const room = "Room for unlikely letters"
 
 test "the even share's slider covers the whole range, and says when it applies" with test_tabs {
