@@ -51,6 +51,15 @@ test "with no turn wait, the same sweeps take a letter away" {
   expect session.frame.text == "ban"
 }
 
+test "coming back across a stretch after a minute away moves nothing and keeps the text" {
+  var session = Session { writer: Writer(["a", "b", "n"]), weights_after: banana_weights }
+  for _ in 0..=60 { session.step(:axis(0.52), 20ms) }
+  for _ in 0..40 { session.step(:axis(0.875), 20ms) }
+  session.expect_still(3000, :absent, 20ms)
+  for index in 0..12 { session.expect_still(1, at_percent(94 - 2 * index), 20ms) }
+  expect session.frame.text == "bana"
+}
+
 type Hundredths = Int where 0 <= it <= 100
 type StepCount = Int where 0 <= it <= 8
 type Milliseconds = Int where 0 <= it <= 100
@@ -146,12 +155,97 @@ test "a stay goes on anywhere in its stretch" {
   session.expect_doublings(-0.1, :axis(0.075))
 }
 
-test "absent input neither adds to the stay nor ends it" {
+test "a short absence neither adds to the stay nor ends it" {
   var session = after_going_in()
   session.expect_still(3, backing_out)
   session.expect_still(10, :absent)
   session.expect_still(1, backing_out)
   session.expect_doublings(-0.2, backing_out)
+}
+
+fn already_backing_out() -> Session {
+  var session = after_going_in()
+  session.expect_a_new_wait()
+  session
+}
+
+fn Session.expect_a_new_wait(edit self) {
+  @expect_still(4, backing_out)
+  @expect_doublings(-0.2, backing_out)
+}
+
+test "an absence keeps the stay if the axis is back within 1.5s" {
+  var session = already_backing_out()
+  session.expect_still(14, :absent)
+  session.expect_doublings(-0.2, backing_out)
+}
+
+test "a longer absence starts the stay again" {
+  var session = already_backing_out()
+  session.expect_still(14, :absent)
+  session.expect_still(1, :absent, each(1us, 100ms))
+  session.expect_a_new_wait()
+}
+
+test "the longest step doesn't shorten an absence" {
+  var session = already_backing_out()
+  session.expect_still(1, :absent, 5s)
+  session.expect_a_new_wait()
+}
+
+test "an absence lasts until the step that comes back, however late that is" {
+  var session = already_backing_out()
+  session.expect_still(1, :absent)
+  session.expect_still(1, backing_out, 5s)
+  session.expect_still(3, backing_out)
+  session.expect_doublings(-0.2, backing_out)
+}
+
+test "a late step with no absent one just before it keeps the stay" {
+  var session = already_backing_out()
+  session.expect_still(each(0, 3), :absent)
+  session.expect_doublings(-0.2, backing_out)
+  session.expect_doublings(-0.2, backing_out, 5s)
+}
+
+test "short absences don't add up" {
+  var session = already_backing_out()
+  for _ in 0..2 {
+    session.expect_still(10, :absent)
+    session.expect_doublings(-0.2, backing_out)
+  }
+}
+
+test "an absence goes by the times that are given, even if the clock was set back" {
+  var session = already_backing_out()
+  session.expect_still(1, :absent, -1h)
+  session.expect_still(20, :absent)
+  session.expect_doublings(-0.2, backing_out)
+}
+
+test "a step that fails doesn't end an absence" {
+  var session = already_backing_out()
+  session.expect_still(10, :absent)
+  expect session.step(:axis(F64.nan())) fails :input_not_finite
+  session.expect_still(4, :absent)
+  session.expect_a_new_wait()
+}
+
+test "steps that fail aren't an absence" {
+  var session = already_backing_out()
+  for _ in 0..20 {
+    expect session.step(:axis(F64.nan())) fails :input_not_finite
+  }
+
+  session.expect_doublings(-0.2, backing_out)
+}
+
+test "nor is an absent step whose weights are refused" {
+  var session = already_backing_out()
+  session.writer.options.open_height = 0.01
+  expect session.writer.step(:absent, session.now + 1s, _ => []) fails :wrong_weight_count(2, 0)
+  session.writer.options = Options {}
+  session.expect_doublings(-0.2, backing_out, 5s)
 }
 
 test "a stop or a pointer ends the stay" {
