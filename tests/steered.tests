@@ -10,11 +10,11 @@ pub fn Move.of(self, edge: F64) -> F64 { edge * @scale + @shift }
 // below.
 pub fn Move.heads_in(self) -> Bool { @scale > 1.0 and @of(0.0) < 1e-12 and @of(1.0) > 1.0 - 1e-12 }
 
-// A step that was taken, and the time that it counted for.
-pub data Step { input: Input, time: Duration }
+// A step that was taken, how long after the last it came, and the time that it counted for.
+pub data Step { input: Input, gap: Duration, time: Duration }
 
 pub fn Step.new(input: Input, gap: Duration, options: Options) -> Step {
-  Step { input, time: if gap < 0s { 0s } else { min(gap, options.longest_step) } }
+  Step { input, gap, time: if gap < 0s { 0s } else { min(gap, options.longest_step) } }
 }
 
 // The doublings that full speed would make in the last of these steps.
@@ -25,14 +25,21 @@ pub fn doublings_in_last(steps: [Step], options: Options) -> F64 {
     if not is_between(last.input, low, high) { continue }
 
     left_to_wait = options.turn_wait
-    for _, step in reverse steps[..steps.size - 1] {
+    var later = steps.size - 1
+    for index, step in reverse steps[..steps.size - 1] {
       if step.input is :absent { continue }
-      if not is_between(step.input, low, high) { break }
+      if not is_between(step.input, low, high) or is_long_absence(steps[index + 1..=later]) { break }
       left_to_wait = max(left_to_wait - step.time, 0s)
+      later = index
     }
   }
 
   options.speed * max(last.time - left_to_wait, 0s).float_seconds()
+}
+
+// These are the absent steps after one with a position, and then the next that has one.
+fn is_long_absence(steps: [Step]) -> Bool {
+  steps.size > 1 and steps.sum(step => step.gap.micros()) > (1.5s).micros()
 }
 
 fn is_between(input: Input, low: F64, high: F64) -> Bool {

@@ -63,7 +63,11 @@ test "coming back across a stretch after a minute away moves nothing and keeps t
 type Hundredths = Int where 0 <= it <= 100
 type StepCount = Int where 0 <= it <= 8
 type Milliseconds = Int where 0 <= it <= 100
-type Side = upper | lower
+
+table Side | start: Int {
+  upper    | 5
+  lower    | 70
+}
 
 // How far into a stretch the axis is, in hundredths, or none if the tracker dropped the frame.
 type Inset = Int where 1 <= it <= 24
@@ -78,18 +82,47 @@ test "crossing a turning stretch within the wait moves no box and changes no let
 ) {
   var session = after_writing_bana()
   for crossing in crossings {
-    start = if crossing.side == :upper { 5 } else { 70 }
+    start = crossing.side.start
     from = if start < crossing.from < start + 25 { start } else { crossing.from }
     for _ in 0..=crossing.count { session.step(at_percent(from)) }
+    session.expect_still_across(crossing.side, crossing.samples)
+  }
+}
 
-    before = session.frame
-    var time_left = 400ms
-    for (inset, milliseconds) in crossing.samples {
-      time = min(1ms * milliseconds, time_left)
-      time_left -= time
-      session.step(inset.map(percent => at_percent(start + percent)) else :absent, time)
-      expect session.frame == before
+// The sweep is cut short to fit within the wait.
+fn Session.expect_still_across(edit self, side: Side, samples: Samples) {
+  var time_left = 400ms
+  for (inset, milliseconds) in samples {
+    time = min(1ms * milliseconds, time_left)
+    time_left -= time
+    @expect_still(1, inset.map(percent => at_percent(side.start + percent)) else :absent, time)
+  }
+}
+
+// The writer lingers anywhere, and is then gone for more than 1.5s, in any number of absent steps.
+// The tracker may give a position that isn't finite before each.
+data Absence { from: Hundredths, count: StepCount, gaps: Gaps, side: Side, samples: Samples }
+type Gaps = List<(Milliseconds, Bool)> where it.size <= 20
+type Absences = List<Absence> where it.size <= 6
+
+test "wherever the writer left, crossing within the wait after a long absence moves nothing" (
+  absences: Absences,
+) {
+  var session = after_writing_bana()
+  for absence in absences {
+    for _ in 0..=absence.count { session.step(at_percent(absence.from)) }
+
+    back_at = session.now + 1.5s + 1us
+    for (milliseconds, is_garbled) in absence.gaps {
+      if is_garbled {
+        expect session.step(:axis(F64.nan()), 0s) fails :input_not_finite
+      }
+
+      session.expect_still(1, :absent, 1ms * milliseconds)
     }
+
+    session.expect_still(1, :absent, max(back_at - session.now, 0s))
+    session.expect_still_across(absence.side, absence.samples)
   }
 }
 
