@@ -29,9 +29,11 @@
 9. Nothing is delivered unless I'm heading in, so never while I'm sliding, resting or backing out. I
    can still finish any message with a pointer or an axis alone.
 10. If I leave the even share alone, every frame is just as it was before there was such an option,
-    except where rule 9 keeps a message from being finished.
+    except where rule 9 keeps a message from being finished, or rule 13 starts a new wait.
 11. Changing the even share moves no box that I can see.
 12. Inside one box, a likelier letter never gets less room than a less likely one.
+13. If I come back from a long absence and cross a turning stretch within the wait, no box moves and
+    no letter changes.
 
 ## Other rules
 - Writing starts with no text, and with the root box just as tall as the view. The view can't zoom
@@ -42,6 +44,9 @@
   the turn wait gives it time to reach.
 - Each step goes by the `turn_wait` that's set at that step, measured from the start of the stay. So
   a longer one can hold an axis that was already steering.
+- An absence's length is just the difference between two of the caller's times, so a clock that's
+  set back during it makes it shorter. The step that comes back adds its time to the new stay, as
+  one that comes from a stop does.
 - Weights are asked for during a step, and can't arrive later. A step that can't get them fails.
 - An alphabet has at least two letters, none empty and no two the same. A letter can be any text,
   and is written and removed whole.

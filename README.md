@@ -62,7 +62,12 @@ nothing moves until it has stayed there for `turn_wait`. Then it steers anywhere
   the part that takes the stay past the wait. Time spent waiting is never made up.
 - The stay starts again from zero in the other stretch, and after a step that goes in, stops or uses
   a pointer. Those three take effect at once.
-- A step that's `:absent`, or that fails, neither adds to the stay nor ends it.
+- It also starts again after a **long absence**: when a step with a position follows one or more
+  `:absent` steps, and comes more than 1.5 s after the last step with a position. That gap goes by
+  `now`, and `longest_step` doesn't shorten it.
+- A shorter absence gets no new wait, so an axis that was steering steers again at once. Nor does a
+  late step with no absent one before it. An absent step adds nothing to the stay.
+- A step that fails counts as neither absent nor having a position, and leaves the stay as it was.
 
 The wait only protects a quick crossing. A slower sweep still slides and backs out, and the part of
 a sweep from 0.3 to 0.7 still goes in, so it may change the text.
@@ -183,8 +188,8 @@ waiting makes none.
 Of the time that a step steers for:
 - It's never more than `longest_step`, or than the time since the last step that succeeded, even if
   that one moved nothing.
-- It's zero while an axis that came from going in, a stop or a pointer has stayed in the turning
-  stretches for no longer than `turn_wait`.
+- It's zero while an axis that came from going in, a stop, a pointer or a long absence has stayed in
+  the turning stretches for no longer than `turn_wait`.
 - The wait takes none of it from a pointer, from going in, or from any axis if `turn_wait` is 0.
 
 Of finishing:
@@ -228,7 +233,8 @@ unwritten boxes at those sizes, is only tested.
 - That letters with no weight can be written and backed out of at an even share of 0, by either.
 - That the default even share gives the same frames, to the last bit, as before it was an option.
 - That an axis which stays in a stretch steers as soon as the wait is over, that the other stretch
-  starts a new wait, and that a crossing within the wait leaves the frame exactly as it was.
+  starts a new wait, that a short absence or a late step doesn't, and that a crossing within the
+  wait leaves the frame exactly as it was.
 - That bad alphabets, endings and positions are refused, and that a step ends and doesn't panic.
 
 tests/watcher.tests checks the first four on every frame of generated journeys, with alphabets of 2

@@ -134,6 +134,14 @@ spec fn is_stay_after(before: Stay, after: Stay, input: Input, elapsed: Duration
   if is_turning(input) { after.time <= before.time + elapsed } else { after.time == 0s }
 }
 
+// Rule 13: whether this step has a position, follows absent ones, and comes more than 1.5s after
+// the step before those.
+spec fn Writer.is_back_from_a_long_absence(self, input: Input, now: Duration) -> Bool {
+  input is not :absent
+    and @absent_since is some(since)
+    and now.micros() - since.micros() > 1_500_000
+}
+
 // Whether a box covers the view from top to bottom, and is at least twice as tall.
 spec fn is_filling(box: LetterBox) -> Bool {
   box.top == 0.0 and box.bottom == 1.0 and box.left == 0.0

@@ -126,6 +126,9 @@ pub type Writer {
   last_time: Duration?,
   stay: Stay,
 
+  // While the input is absent, the time of the last step before it went.
+  absent_since: Duration? = none,
+
   // The path where the last step's move left it, before any messages were taken from its start.
   whole_path: ProofOnly<List<Level>> = proof_only([]),
 }
@@ -206,6 +209,15 @@ pub fn Writer.step<E>(
     is_stay_after(old @stay, @stay, input, (old self).elapsed(now))
   }
 
+  // An absence counts from the step before it, however many it has, and a long one ends the stay.
+  claim if succeeds {
+    @absent_since == if input is :absent { old @absent_since else old @last_time } else { none }
+  }
+
+  claim if succeeds and (old self).is_back_from_a_long_absence(input, now) {
+    @stay.time <= (old self).elapsed(now)
+  }
+
   claim if succeeds { fill_their_parents(result.boxes, @trail.letters) }
   claim if succeeds { are_written_under_the_crosshair(result.boxes) }
   claim if succeeds { are_written_along(result.boxes, @trail.path) }
@@ -234,7 +246,7 @@ pub fn Writer.step<E>(
   claim if succeeds {
     if not (old self).movement(input, now).makes_boxes_grow {
       result.finished.is_empty()
-    } else if is_heading_in(input, -tie_slack) {
+    } else if input.heads_in() {
       no_ending_fills_the_view(result.boxes, @trail.path, @trail.letters)
     }
   }
@@ -255,7 +267,8 @@ pub fn Writer.step<E>(
   @trail.settle(laid_out)
   proof frame_keeps_the_rules(boxes, placed, anchor, @trail.path, @trail.letters)
   @whole_path = proof_only(@trail.path)
-  @stay = @stay.after(input, @elapsed(now))
+  @stay = @stay_after(input, now)
+  @absent_since = if input is :absent { @absent_since else @last_time } else { none }
   @last_time = now
   if input.heads_in() and movement.makes_boxes_grow and @trail.is_in_an_ending() {
     frame = finish(edit @trail, boxes)
@@ -331,12 +344,28 @@ fn Writer.steering_time(self, input: Input, now: Duration) -> Duration {
 
   // The wait holds an axis that's crossing, and no other input. One that's absent heads nowhere.
   claim if is_turning(input) and @stay.time + @elapsed(now) <= @options.turn_wait { result == 0s }
+  claim if is_turning(input)
+      and @is_back_from_a_long_absence(input, now)
+      and @elapsed(now) <= @options.turn_wait {
+    result == 0s
+  }
+
   claim if input is not :absent and (not is_turning(input) or @options.turn_wait == 0s) {
     result == @elapsed(now)
   }
 
-  elapsed = @elapsed(now)
-  @stay.after(input, elapsed).time_past(@options.turn_wait, elapsed)
+  @stay_after(input, now).time_past(@options.turn_wait, @elapsed(now))
+}
+
+// A tracker may drop frames for this long. After that, the writer has probably looked away, and has
+// to cross a turning stretch to come back.
+const longest_dropout = 1.5s
+
+fn Writer.stay_after(self, input: Input, now: Duration) -> Stay {
+  starts_again =
+    input is not :absent and @absent_since is some(since) and now - since > longest_dropout
+  stay = if starts_again { no_stay } else { @stay }
+  stay.after(input, @elapsed(now))
 }
 
 fn in_units(height: OpenHeight) -> Int {

@@ -28,7 +28,10 @@ pub fn doublings_in_last(steps: [Step], options: Options) -> F64 {
     var later = steps.size - 1
     for index, step in reverse steps[..steps.size - 1] {
       if step.input is :absent { continue }
-      if not is_between(step.input, low, high) or is_long_absence(steps[index + 1..=later]) { break }
+      if not is_between(step.input, low, high) or is_long_absence(steps[index + 1..=later]) {
+        break
+      }
+
       left_to_wait = max(left_to_wait - step.time, 0s)
       later = index
     }
