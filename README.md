@@ -99,13 +99,27 @@ A letter's part of its parent is `(1 - even_share) * weight / total + even_share
 A step's time follows the number of boxes in view. With 27 even letters it's about 30 µs, even
 100,000 letters into a passage, and each letter written keeps about 350 bytes. bench/main.stet
 measures the times. These put more boxes in view:
-- **A model that's sure of the next letter** nests about 45 open boxes, each with a child for every
-  letter. That's 0.3 ms a step with 27 letters, but 25 ms if `open_height` is 0.001, and 80 ms with
-  5,000 letters. A larger `open_height` opens fewer. A smaller `even_share` nests more, up to 2,300
-  at 0.001 or less. That's 15 ms a step with 27 letters, and 4 s and 4 GB with 5,000.
+- **A model that's sure of the next letter** nests open boxes, each with a child for every letter.
+  The table below says how many. At the default `even_share` that's about 0.3 ms a step with 27
+  letters, but 25 ms if `open_height` is 0.001, and 0.1 s with 5,000 letters. At 0.001 or less it's
+  about 15 ms with 27 letters, and 5 s and 4 GB with 5,000. Each open box can hold a nest of its
+  own, so if `open_height` is small too, even 27 letters can make millions of boxes and take
+  seconds.
 - **Going in exactly along the line between two boxes** writes a run of the alphabet's first or last
   letter, and keeps all of its boxes in view while it lasts. That's 0.2 ms a step after 100 in a
   row, and 6 ms after 1,000, growing with the square of the run.
+
+| `even_share` | Letters | Nested at first | Going in, once a box fills the view | More for each doubling |
+|-|-|-|-|-|
+| 0.05 | 27 | 47 | 62 | 14 |
+| 0.05 | 2 | 91 | 120 | 27 |
+| 0.001 or less | 27 | 2,390 | 3,111 | 720 |
+| 0.001 or less | 2 | 4,605 | 5,991 | 1,386 |
+
+**These aren't upper limits.** They're for the default `open_height`, and a nest whose outermost box
+is at most about twice as tall as the view. Halving `open_height` adds the last column. So does each
+further doubling of a box whose edge stays in view, and along the line between two boxes that goes
+on without limit.
 
 ## Finishing messages
 Name some of the letters as **endings**, and a message can be finished by steering alone. What each
@@ -154,7 +168,13 @@ watch the text.
 
 Heading in finishes an ending that fills the view, however the writer got there, and that can't be
 undone. So someone who has slid into one by mistake has to back out or slide away before heading in
-again. Keep an ending's weight modest.
+again.
+
+**A model that's sure of an ending repeats messages,** as one that learns may come to do. If it's
+sure of "h", "i" and then an ending, 2 s at `:pointer(1.0, 0.5)` deliver "hi" 20 times, or over
+1,000 times at an `even_share` of 0. So keep an ending's weight modest, however likely it is. An
+ending with a quarter of its parent takes about a second a message at the default speed, even if the
+letters before it are sure. Each halving of its part adds half a second.
 
 ## What's proved
 These hold with any alphabet, options and length of text, whenever a call returns. That it does
@@ -235,6 +255,7 @@ unwritten boxes at those sizes, is only tested.
 - That an axis which stays in a stretch steers as soon as the wait is over, that the other stretch
   starts a new wait, that a short absence or a late step doesn't, and that a crossing within the
   wait leaves the frame exactly as it was.
+- How many boxes a sure model nests, and how quickly it repeats a message.
 - That bad alphabets, endings and positions are refused, and that a step ends and doesn't panic.
 
 tests/watcher.tests checks the first four on every frame of generated journeys, with alphabets of 2
@@ -243,5 +264,5 @@ endings. If a step ends against the root's edge and its two frames share no edge
 held only to a speed limit. That takes a long step, or an `open_height` above 0.25.
 
 The demo page is tested in a simulated browser that has no pointer, and hasn't been tried in a real
-one. So what Done and Clear do with a message is tested apart from the page. Those tests can't open a
-box after moving the even share's slider, so they only show that the open ones keep their labels.
+one. So what Done and Clear do with a message is tested apart from the page. Those tests can't open
+a box after moving the even share's slider, so they only show that the open ones keep their labels.
