@@ -1,16 +1,7 @@
 # Notes
 
 ## Open questions
-1. Is it right that a box may use a larger even share than the one that's set? The ticket says that
-   at 0 the boxes simply follow the weights, but that breaks rule 2 for two kinds of weights. So the
-   rule is kept, and a box that has such weights, or very nearly, raises its even share as far as it
-   needs to. That never happens from 0.001 up.
-   - A letter with no weight would have no room. It gets what an even share of a millionth gives it,
-     which leaves its box's edges within the ticket's millionth. Reaching it takes about 20
-     doublings more than if all letters were alike.
-   - A letter with all the weight would fill its parent, and so nest without end, and the step would
-     never return. It gets what an even share of 0.001 gives it. That figure is my choice: a smaller
-     one makes such a model's steps slower in proportion.
+None.
 
 ## Rules that must always hold
 1. The boxes inside a box fill it exactly, with no gap or overlap, in the alphabet's order.

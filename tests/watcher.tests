@@ -222,7 +222,7 @@ fn check_share(share: F64, answer: Answer, letter: Int) {
   var sum = 0.0
   for weight in weights { sum += weight }
 
-  // These are the two limits in NOTES.md. No model here is nearly sure without being quite sure.
+  // These are the two limits in README.md. No model here is nearly sure without being quite sure.
   var even_share = answer.even_share
   if weights.has(0.0) { even_share = max(even_share, 1e-6) }
   if weights.count(weight => weight > 0.0) == 1 { even_share = max(even_share, 0.001) }
