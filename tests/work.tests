@@ -124,3 +124,21 @@ test "a long message is delivered whole, and then forgotten" {
   expect session.frame.finished[0].text.starts_with(written)
   expect bytes_held(session.writer) < held / 1000
 }
+
+test "endings that were slid through slow no step down, and heading in finishes them all" {
+  var session = Session {
+    writer: Writer.with_endings(letters, ["a"], hurried),
+    weights: weights_for(0),
+  }
+
+  while session.frame.text.size < 20_000 {
+    _ = session.step(:pointer(0.9, 0.0), 500ms)
+    expect session.frame.finished.is_empty()
+  }
+
+  session.hold_within_budget(3, 0, 16ms, 4)
+  written = session.frame.text.size
+  _ = session.step(:pointer(1.0, 0.0), 16ms)
+  expect session.frame.finished.size + session.frame.text.size >= written
+  expect session.frame.boxes[0].depth == 0  // No ending that fills the view is left.
+}
