@@ -134,7 +134,7 @@ spec fn is_stay_after(before: Stay, after: Stay, input: Input, elapsed: Duration
   if is_turning(input) { after.time <= before.time + elapsed } else { after.time == 0s }
 }
 
-// Rule 13: whether this step has a position, follows absent ones, and comes more than 1.5s after
+// Rule 7: whether this step has a position, follows absent ones, and comes more than 1.5s after
 // the step before those.
 spec fn Writer.is_back_from_a_long_absence(self, input: Input, now: Duration) -> Bool {
   input is not :absent

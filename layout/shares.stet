@@ -39,7 +39,7 @@ pub fn Shares.new(weights: [F64], even_share: Billionths) -> Shares {
   require weights.size >= 2, weights.all(is_weight)
   claim result.count() == weights.size and result.gives_each_letter(even_share)
 
-  // Rule 12: a likelier letter never has a smaller part.
+  // Rule 10: a likelier letter never has a smaller part.
   claim every i in 0..weights.size {
     every j in 0..weights.size {
       if weights[i] >= weights[j] { result.part(i) >= result.part(j) }
