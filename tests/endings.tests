@@ -1,52 +1,20 @@
 // A message is finished by steering on into an ending's box.
-import steering { AlphabetError, EndingsError, Frame, Input, Message, Options, Speed, Writer }
+import steering { AlphabetError, EndingsError, Input, Message, Options, Speed, Writer }
+import ./helpers { ModelDown, Session, even, repeated }
 
 const letters: List<Text> = ["a", "b", ".", "!"]
 const endings: List<Text> = [".", "!"]
 
-fn even(_text: Str) -> List<F64> { [1.0, 1.0, 1.0, 1.0] }
-
-type Session {
-  writer: Writer,
-  weights: List<F64> = even(""),
-  now: Duration = 0s,
-  frame: Frame = Frame { boxes: [], text: "" },
-  asked: List<Text> = [],  // Every text that the weights have been asked for.
+fn new_session(alphabet: [Text] = letters, options: Options = Options {}) -> Session {
+  Session(Writer.with_endings(alphabet, endings, options), :fixed(even(4)), 70ms)
 }
-
-// Takes the first step.
-fn Session.new(alphabet: [Text] = letters, options: Options = Options {}) -> Session {
-  var session = Session { writer: Writer.with_endings(alphabet, endings, options) }
-  session.step(:absent, 0s)
-  session
-}
-
-fn Session.step(edit self, input: Input, time: Duration = 70ms) {
-  @frame = @writer.step(input, @now + time, text => {
-    @asked.push(text)
-    @weights
-  })
-
-  @now += time
-}
-
-// Takes steps that finish nothing, and returns the text after each.
-fn Session.hold(edit self, input: Input, count: Int, time: Duration = 70ms) -> List<Text> {
-  List.filled_by(count, _ => {
-    @step(input, time)
-    expect @frame.finished.is_empty()
-    copy @frame.text
-  })
-}
-
-fn repeated(text: Str, count: Int) -> List<Text> { List<Text>.filled(count, text) }
 
 const toward_b = Input.pointer(1.0, 0.4)
 const b_by_stop = Message { text: "b", ending: "." }
 
 // One more step toward "b" finishes it.
 fn about_to_finish() -> Session {
-  var session = Session()
+  var session = new_session()
   expect session.hold(toward_b, 35) == repeated("", 14) + repeated("b", 14) + repeated("b.", 7)
   session
 }
@@ -63,21 +31,21 @@ test "an ending has to be a letter, and some letter has to be left to write with
 test "naming an ending twice is the same as once" {
   var once = Writer.with_endings(letters, endings)
   var twice = Writer.with_endings(letters, ["!", ".", "!", "."])
-  expect twice.step(:absent, 0s, even) == once.step(:absent, 0s, even)
+  expect twice.step(:absent, 0s, _ => even(4)) == once.step(:absent, 0s, _ => even(4))
 }
 
 test "the boxes of endings say so, and no others do" {
-  boxes = Session().frame.boxes
+  boxes = new_session().frame.boxes
   expect boxes.count(box => box.is_ending) == 10
   expect boxes.all(box => box.is_ending == (box.letter == "." or box.letter == "!"))
 }
 
 test "an ending's box is weighed as the start of a message" {
-  expect Session().asked == ["", "a", "b", "", ""]
+  expect new_session().asked == ["", "a", "b", "", ""]
 }
 
 test "the boxes inside an ending are weighed by the text after it, before it's finished" {
-  var session = Session()
+  var session = new_session()
   _ = session.hold(toward_b, 32)
   expect session.frame.text == "b."
   expect session.asked.all(text => not text.contains(".") and not text.contains("!"))
@@ -90,7 +58,7 @@ test "the boxes inside an ending are weighed by the text after it, before it's f
 }
 
 test "an ending's characters inside another letter end nothing" {
-  var session = Session(["a", "a.", ".", "!"])
+  var session = new_session(["a", "a.", ".", "!"])
   expect session.hold(toward_b, 35) == repeated("", 14) + repeated("a.", 14) + repeated("a..", 7)
   expect session.asked.has("a.") and session.asked.has("a.a")
   expect not session.frame.boxes.any(box => box.letter == "a." and box.is_ending)
@@ -110,9 +78,8 @@ test "steering on into an ending finishes the message, and the next is written i
 }
 
 test "the ending's box becomes the root, and no box moves" {
-  var session = about_to_finish(), plain = Session { writer: Writer(letters) }
+  var session = about_to_finish(), plain = Session(Writer(letters), :fixed(even(4)), 70ms)
   session.step(toward_b)
-  plain.step(:absent, 0s)
   _ = plain.hold(toward_b, 36)
 
   (root, boxes) = (session.frame.boxes[0], session.frame.boxes)
@@ -126,7 +93,7 @@ test "the ending's box becomes the root, and no box moves" {
 }
 
 test "an axis finishes a message too" {
-  var session = Session()
+  var session = new_session()
   _ = session.hold(:axis(0.46), 35)
   session.step(:axis(0.46))
   expect session.frame.finished == [b_by_stop]
@@ -143,25 +110,23 @@ test "backing out stops at a finished ending, where the view is as a new writer'
   var session = about_to_finish()
   session.step(toward_b)
   expect session.hold(:pointer(0.0, 0.5), 20) == repeated("", 20)
-  expect session.frame == Session().frame
+  expect session.frame == new_session().frame
 }
-
-data ModelDown {}
-
-fn broken(_text: Str) -> List<F64> { fail ModelDown {} }
 
 test "a step that fails finishes nothing, and the message is finished once when it's tried again" {
   var session = about_to_finish()
   session.writer.options.open_height = 0.02
-  expect session.writer.step(toward_b, session.now + 70ms, broken) fails ModelDown {}
-  session.step(toward_b)
+  session.model = :down
+  expect session.step(toward_b) fails ModelDown {}
+  session.model = :fixed(even(4))
+  session.step(toward_b, 0s)
   expect session.frame.finished == [b_by_stop]
   _ = session.hold(toward_b, 1)
 }
 
 // The ending's box fills the view, though no step that headed in has left it so.
 fn slid_into_an_ending(x: F64 = 0.5) -> Session {
-  var session = Session()
+  var session = new_session()
   expect session.hold(:pointer(1.0, 0.35), 36).last() == "bb"
   expect session.hold(:pointer(x, 1.0), 40).last() == "b."
   expect session.is_filled_by_a_stop()
@@ -239,39 +204,33 @@ test "a pointer that's further up or down than right finishes nothing" {
 
 // An axis that slides up then runs into the ending.
 fn with_the_ending_on_top() -> Session {
-  var session = Session {
-    writer: Writer.with_endings([".", "a", "b"], ["."]),
-    weights: [1.0, 1.0, 1.0],
-  }
-
-  session.step(:absent, 0s)
-  session
+  Session(Writer.with_endings([".", "a", "b"], ["."]), :fixed(even(3)), 100ms)
 }
 
 test "an axis in a turning stretch leaves an ending in the text, until it heads in" {
   var session = with_the_ending_on_top()
   (position, count) = each((0.25, 43), (0.29, 19))
-  expect session.hold(:axis(position), count, 100ms).last() == "."
-  session.step(:axis(0.5), 100ms)
+  expect session.hold(:axis(position), count).last() == "."
+  session.step(:axis(0.5))
   expect session.frame.finished == [Message { text: "", ending: "." }]
 }
 
 test "an axis at the edge of heading in finishes a message by itself" {
   var session = with_the_ending_on_top()
-  _ = session.hold(:axis(0.3), 12, 100ms)
-  session.step(:axis(0.3), 100ms)
+  _ = session.hold(:axis(0.3), 12)
+  session.step(:axis(0.3))
   expect session.frame.finished == [Message { text: "", ending: "." }]
 }
 
 test "one step can finish several messages, and returns the oldest first" {
-  var session = Session(options: Options { speed: 20.0, longest_step: 500ms })
+  var session = new_session(options: Options { speed: 20.0, longest_step: 500ms })
   session.step(:pointer(1.0, 0.213), 475ms)
   expect session.frame.finished == [Message { text: "a", ending: "!" }, b_by_stop]
   expect session.frame.text == ""
 }
 
 test "an empty message is returned too" {
-  var session = Session()
+  var session = new_session()
   expect session.hold(:pointer(1.0, 0.6), 21) == repeated("", 14) + repeated(".", 7)
   session.step(:pointer(1.0, 0.6))
   expect session.frame.finished == [Message { text: "", ending: "." }]

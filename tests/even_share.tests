@@ -2,38 +2,14 @@
 import fnv
 import random
 import steering { EvenShare, Frame, Input, LetterBox, Message, Options, StepError, Writer }
+import ./helpers { Device, Session, box_toward, repeated }
 
 const letters: List<Text> = ["a", "b", "c", "d"]
+const uneven: List<F64> = [4.0, 3.0, 1.0, 0.0]
 
-type Session {
-  writer: Writer,
-  weights: List<F64> = [4.0, 3.0, 1.0, 0.0],
-  now: Duration = 0s,
-  requests: Int = 0,
+fn new_session(even_share: EvenShare, weights: [F64] = uneven) -> Session {
+  Session(Writer(letters, Options { even_share }), :fixed(weights), 100ms)
 }
-
-fn Session.new(even_share: EvenShare) -> Session {
-  Session { writer: Writer(letters, Options { even_share }) }
-}
-
-fn Session.step(edit self, input: Input = :absent) -> Frame {
-  @now += 100ms
-  @writer.step(input, @now, _ => {
-    @requests += 1
-    @weights
-  })
-}
-
-// The text after each of these steps, which finish nothing.
-fn Session.hold(edit self, input: Input, count: Int) -> List<Text> {
-  List.filled_by(count, _ => {
-    frame = @step(input)
-    expect frame.finished.is_empty()
-    frame.text
-  })
-}
-
-fn repeated(text: Str, count: Int) -> List<Text> { List<Text>.filled(count, text) }
 
 fn first_letters(frame: Frame) -> List<LetterBox> { frame.boxes.filter(box => box.depth == 1) }
 
@@ -50,33 +26,28 @@ fn check_edges(boxes: [LetterBox], top: F64, bottoms: [F64]) {
 }
 
 test "by default a twentieth of the room is shared evenly" {
-  var session = Session { writer: Writer(letters) }
-  check_edges(first_letters(session.step()), 0.0, [0.4875, 0.85625, 0.9875, 1.0])
+  session = Session(Writer(letters), :fixed(uneven), 100ms)
+  check_edges(first_letters(session.frame), 0.0, [0.4875, 0.85625, 0.9875, 1.0])
 }
 
 test "the even share divides the boxes at every depth" {
-  var session = Session(0.2)
-  frame = session.step()
+  frame = new_session(0.2).frame
   check_edges(first_letters(frame), 0.0, [0.45, 0.8, 0.95, 1.0])
   check_edges(letters_inside(frame, "a"), 0.0, [0.2025, 0.36, 0.4275, 0.45])
 }
 
 test "at 1 all letters are alike, and the weights are still checked" {
-  var session = Session(1.0), refused = Session(1.0)
-  check_edges(first_letters(session.step()), 0.0, [0.25, 0.5, 0.75, 1.0])
-  refused.weights[2] = -1.0
-  expect refused.step() fails StepError.bad_weight(2)
+  check_edges(first_letters(new_session(1.0).frame), 0.0, [0.25, 0.5, 0.75, 1.0])
+  expect new_session(1.0, [4.0, 3.0, -1.0, 0.0]) fails StepError.bad_weight(2)
 }
 
 test "at 0 the boxes follow the weights" {
-  var session = Session(0.0)
-  session.weights = [4.0, 3.0, 2.0, 1.0]
-  check_edges(first_letters(session.step()), 0.0, [0.4, 0.7, 0.9, 1.0])
+  session = new_session(0.0, [4.0, 3.0, 2.0, 1.0])
+  check_edges(first_letters(session.frame), 0.0, [0.4, 0.7, 0.9, 1.0])
 }
 
 test "a letter with no weight is written as soon as its even share allows" {
-  var session = Session(0.2)
-  _ = session.step()
+  var session = new_session(0.2)
   input = Input.pointer(1.0, 0.99)
 
   // The crosshair passes over "c" on its way.
@@ -85,30 +56,28 @@ test "a letter with no weight is written as soon as its even share allows" {
 }
 
 test "a change applies only to the boxes that open afterward, and asks for no weights" {
-  var session = Session(0.2)
-  (first, requests) = (session.step(), session.requests)
+  var session = new_session(0.2)
+  (first, requests) = (session.frame, session.asked.size)
   session.writer.options.even_share = 1.0
-  expect session.step(:pointer(0.5, 0.5)) == first and session.requests == requests
+  session.step(:pointer(0.5, 0.5))
+  expect session.frame == first and session.asked.size == requests
 
-  _ = session.hold(:pointer(1.0, 0.975), 9)
-  frame = session.step(:pointer(1.0, 0.975))
+  _ = session.hold(:pointer(1.0, 0.975), 10)
+  frame = session.frame
   check_edges(first_letters(frame).filter(box => box.letter == "c"), 0.275, [0.875])
   check_edges(letters_inside(frame, "c"), 0.275, [0.545, 0.755, 0.845, 0.875])
   check_edges(letters_inside(frame, "d")[..2], 0.875, [0.925, 0.975])
 }
 
 test "an ending has its even share like any letter" {
-  var session = Session {
-    writer: Writer.with_endings(["a", "b", "."], ["."], Options { even_share: 0.3 }),
-    weights: [3.0, 1.0, 0.0],
-  }
-
-  check_edges(first_letters(session.step()), 0.0, [0.625, 0.9, 1.0])
+  writer = Writer.with_endings(["a", "b", "."], ["."], Options { even_share: 0.3 })
+  var session = Session(writer, :fixed([3.0, 1.0, 0.0]), 100ms)
+  check_edges(first_letters(session.frame), 0.0, [0.625, 0.9, 1.0])
   input = Input.pointer(1.0, 0.95)
   expect session.hold(input, 16) == repeated("", 9) + repeated("b", 6) + [""]
   expect session.hold(input, 5) == repeated(".", 3) + repeated(".a", 2)
-  frame = session.step(input)
-  expect frame.finished == [Message { text: "", ending: "." }] and frame.text == "a"
+  session.step(input)
+  expect session.frame.finished == [Message { text: "", ending: "." }] and session.frame.text == "a"
 }
 
 test "an even share is from 0 to 1" {
@@ -117,53 +86,40 @@ test "an even share is from 0 to 1" {
 }
 
 test "at 0, a step ends and shows every letter, even if one has all the weight" {
-  var session = Session(each(0.0, 1e-300, 1e-9))
-  session.weights = [1.0, 0.0, 0.0, 0.0]
-  frame = session.step()
+  frame = new_session(each(0.0, 1e-300, 1e-9), [1.0, 0.0, 0.0, 0.0]).frame
   check_edges(first_letters(frame), 0.0, [0.99925, 0.9995, 0.99975, 1.0])
   expect frame.boxes.all(box => box.top < box.bottom)
 }
 
-type Device = pointer | axis
-
-// Aims at the innermost box on the way to `goal`, with a hand that's only good to a hundredth. An
-// axis keeps out of the turning stretches, where it would go in more slowly.
-fn aim(frame: Frame, goal: Str, device: Device) -> Input {
-  var target = frame.boxes[0]
-  for box in frame.boxes[1..] {
-    if box.depth <= target.depth or target.depth >= goal.size { break }
-    if box.depth == target.depth + 1 and goal[target.depth..].starts_with(box.letter) {
-      target = box
-    }
-  }
-
-  middle = (target.top + target.bottom) / 2.0
-  match device {
-    :pointer => :pointer(0.9, (100.0 * middle).round() / 100.0)
-    :axis => :axis((25.0 + 50.0 * middle).round().clamp(30.0, 70.0) / 100.0)
+// This hand is only good to a hundredth. It keeps an axis out of the turning stretches, where it
+// would go in more slowly.
+fn coarsely(input: Input) -> Input {
+  match input {
+    :pointer(x, y) => :pointer(x, (100.0 * y).round() / 100.0)
+    :axis(position) => :axis((100.0 * position).round().clamp(30.0, 70.0) / 100.0)
+    :absent => :absent
   }
 }
 
 test "at 0, letters with no weight can be written and backed out of, even by an axis alone" {
-  var session = Session(0.0)
-  session.writer.options.speed = 5.0
-  session.weights = each([4.0, 0.0, 3.0, 0.0], [0.0, 0.0, 1.0, 0.0], [1.0, 0.0, 0.0, 0.0])
+  weights: List<F64> = each([4.0, 0.0, 3.0, 0.0], [0.0, 0.0, 1.0, 0.0], [1.0, 0.0, 0.0, 0.0])
   (goal, device) = (each("bd", "db"), each(Device.all))
+  var session = new_session(0.0, weights)
+  session.writer.options.speed = 5.0
 
   // Each letter is 22 doublings in, and a step makes up to half of one.
-  var frame = session.step()
   for _ in 0..120 {
-    if frame.text.starts_with(goal) { break }
-    frame = session.step(aim(frame, goal, device))
+    if session.frame.text.starts_with(goal) { break }
+    session.step(coarsely(device.aim_at(box_toward(goal, session.frame))))
   }
 
-  expect frame.text.starts_with(goal)
+  expect session.frame.text.starts_with(goal)
   for _ in 0..120 {
-    if frame.boxes[0].left == 0.5 { break }
-    frame = session.step(if device == :axis { :axis(0.875) } else { :pointer(0.0, 0.5) })
+    if session.frame.boxes[0].left == 0.5 { break }
+    session.step(if device == :axis { :axis(0.875) } else { :pointer(0.0, 0.5) })
   }
 
-  expect frame.text == "" and frame.boxes[0].left == 0.5
+  expect session.frame.text == "" and session.frame.boxes[0].left == 0.5
 }
 
 // The hashes were recorded before there was such an option.

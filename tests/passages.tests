@@ -1,10 +1,10 @@
 // Writes chosen passages as a person would, by looking at the boxes and steering.
 import random
 import steering { Input, Message, TurnWait }
+import ./helpers { Device }
 import ./steered { doublings_in_last }
 import ./watcher { Model, Watcher }
 
-type Device = pointer | axis
 type Letter = a | b | c | d
 type Word = List<Letter> where it.size <= 8
 
@@ -27,13 +27,11 @@ fn steer(watcher: Watcher, goal: Str, device: Device) -> Input {
     }
   }
 
-  // Both aim a little beyond the box, which draws it toward the crosshair as it grows.
-  middle = (target.top + target.bottom) / 2.0
-  if device == :pointer { :pointer(0.9, middle) } else { :axis(0.25 + 0.5 * middle) }
+  device.aim_at(target)
 }
 
 // Holds an input through any turn wait, to the first step that it steers.
-fn hold(edit watcher: Watcher, input: Input) {
+fn step_past_the_wait(edit watcher: Watcher, input: Input) {
   watcher.step(input)
   while doublings_in_last(watcher.steps, watcher.writer.options) == 0.0 { watcher.step(input) }
 }
@@ -42,7 +40,7 @@ fn hold(edit watcher: Watcher, input: Input) {
 fn write(edit watcher: Watcher, goal: Str, device: Device) {
   for _ in 0..100 + 20 * (watcher.text.size + goal.size) {
     if watcher.text.starts_with(goal) { break }
-    hold(edit watcher, steer(watcher, goal, device))
+    step_past_the_wait(edit watcher, steer(watcher, goal, device))
   }
 
   expect watcher.text.starts_with(goal)
@@ -89,7 +87,7 @@ test "with any turn wait, an axis alone writes any word, corrects it and backs o
   write(edit watcher, spelled(correction), :axis)
 
   // The one extra step is the one that ends the wait, which may steer for only part of its time.
-  for _ in 0..=13 * (watcher.text.size + 1) { hold(edit watcher, :axis(0.875)) }
+  for _ in 0..=13 * (watcher.text.size + 1) { step_past_the_wait(edit watcher, :axis(0.875)) }
   expect watcher.text == "" and watcher.boxes[0].box.left == 0.5
 }
 
@@ -133,7 +131,7 @@ fn say(edit watcher: Watcher, text: Str, device: Device) {
   count = watcher.delivered.size
   for _ in 0..200 + 20 * (watcher.text.size + text.size) {
     if watcher.delivered.size > count { break }
-    hold(edit watcher, steer(watcher, "{text}cbb", device))
+    step_past_the_wait(edit watcher, steer(watcher, "{text}cbb", device))
   }
 }
 

@@ -1,4 +1,5 @@
-import steering { Frame, Input, Options, Writer }
+import steering { Options, Writer }
+import /tests/helpers { Device, box_toward }
 
 fn likeliest_after(text: Str) -> Text {
   letters[weights_after(text).find_max_by(weight => weight) else panic("there are letters")]
@@ -24,26 +25,13 @@ test "Done is likelier after a full stop or a question mark, and Clear never is"
   expect share_of(clear, sentence) < 0.025 and share_of(clear, unfinished) < 0.025
 }
 
-// Aims at the innermost box on the way to `goal`.
-fn aim(frame: Frame, goal: Str) -> Input {
-  var target = frame.boxes[0]
-  for box in frame.boxes[1..] {
-    if box.depth <= target.depth or target.depth >= goal.size { break }
-    if box.depth == target.depth + 1 and goal[target.depth..].starts_with(box.letter) {
-      target = box
-    }
-  }
-
-  :pointer(0.9, (target.top + target.bottom) / 2.0)
-}
-
 test "sliding down after a message neither sends it nor discards it" {
   (message, x, ending) = each(("how are you?", 0.501, done), ("thank you", 0.55, clear))
   var writer = Writer.with_endings(letters, endings, Options { speed: 1.5 }), now = 0s
   var frame = writer.step(:absent, now, weights_after)
   while not frame.text.starts_with(message) {
     now += 20ms
-    frame = writer.step(aim(frame, message), now, weights_after)
+    frame = writer.step(Device.pointer.aim_at(box_toward(message, frame)), now, weights_after)
     expect now < 1m
   }
 
