@@ -1,4 +1,5 @@
 // What the tests share: a session that steps a Writer, weights for it, and a hand that steers it.
+import random { Rng }
 import steering { Frame, Input, LetterBox, Writer }
 
 // A Writer, along with the model and the clock that its caller would keep.
@@ -9,6 +10,9 @@ pub data Session {
   now: Duration = 0s,
   frame: Frame = Frame { boxes: [], text: "" },  // From the last step that succeeded.
   asked: List<Text> = [],                        // The texts that the model was asked about.
+
+  // Tests of long texts turn this off, since `asked` would cost more than the steps themselves.
+  records_requests: Bool = true,
 }
 
 // Takes the first step, which moves nothing.
@@ -22,7 +26,7 @@ pub fn Session.new(take writer: Writer, take model: FakeModel, step_time: Durati
 pub fn Session.step(edit self, input: Input, time: Duration? = none) {
   @now += time else @step_time
   @frame = @writer.step(input, @now, text => {
-    @asked.push(text)
+    if @records_requests { @asked.push(text) }
     @model.weights_after(text)
   })
 }
@@ -39,20 +43,30 @@ pub fn Session.hold(edit self, input: Input, count: Int, time: Duration? = none)
 pub fn repeated(text: Str, count: Int) -> List<Text> { List<Text>.filled(count, text) }
 
 pub type FakeModel =
-  | fixed(List<F64>)  // It gives these weights after any text.
-  | down              // It fails every request.
+  | fixed(List<F64>)              // It gives these weights after any text.
+  | random(rng: Rng, count: Int)  // It never gives the same weights twice.
+  | banana                        // It's README.md's first model, for "a", "b" and "n".
+  | down                          // It fails every request.
 
 pub data ModelDown {}
 
-fn FakeModel.weights_after(self, _text: Str) -> List<F64> {
-  match self {
+fn FakeModel.weights_after(edit self, text: Str) -> List<F64> {
+  match edit self {
     :fixed(weights) => weights
+    :random(rng, count) => List.filled_by(count, _ => 0.2 + rng.float())
+    :banana if text.is_empty() => [1.0, 8.0, 1.0]
+    :banana => if text.ends_with("a") { [1.0, 1.0, 8.0] } else { [8.0, 1.0, 1.0] }
     :down => fail ModelDown {}
   }
 }
 
 // Weights for `count` letters that are all as likely.
 pub fn even(count: Int) -> List<F64> { List.filled(count, 1.0) }
+
+// Weights for `count` letters, of which only this one has any.
+pub fn sure_of(letter: Int, count: Int) -> List<F64> {
+  List.filled_by(count, index => if index == letter { 1.0 } else { 0.0 })
+}
 
 pub type Device = pointer | axis
 

@@ -1,7 +1,8 @@
 // Steering is the same after 100,000 letters as at the start, with a model that never gives the
 // same weights twice.
-import random { Rng }
-import steering { Frame, Input, LetterBox, Options, Writer }
+import random
+import steering { Input, LetterBox, Options, Writer }
+import ./helpers { Session }
 
 const letters: List<Text> = ["a", "é", "the ", "\n"]
 const passage_size = 100_000
@@ -21,22 +22,10 @@ const hurried = Options {
 const going_in = Input.pointer(1.0, 0.5)
 const going_out = Input.pointer(0.0, 0.5)
 
-type Session {
-  writer: Writer,
-  model: Rng,
-  now: Duration = 0s,
-  frame: Frame = Frame { boxes: [], text: "" },
-}
-
-fn Session.new() -> Session {
-  var session = Session { writer: Writer(letters, hurried), model: random.new(1) }
-  session.step(:absent)
+fn new_session() -> Session {
+  var session = Session(Writer(letters, hurried), :random(random.new(1), letters.size), 500ms)
+  session.records_requests = false
   session
-}
-
-fn Session.step(edit self, input: Input, time: Duration = 500ms) {
-  @now += time
-  @frame = @writer.step(input, @now, _ => letters.map(_ => 0.2 + @model.float()))
 }
 
 fn Session.innermost(self) -> LetterBox {
@@ -50,7 +39,7 @@ fn is_near(a: LetterBox, b: LetterBox, tolerance: F64) -> Bool {
 }
 
 test "backing out of a long passage passes every place that it was written through" {
-  var session = Session(), places = List<(Size, LetterBox)>()
+  var session = new_session(), places = List<(Size, LetterBox)>()
   while session.innermost().depth < passage_size {
     places.push((session.frame.text.size, session.innermost()))
     session.step(going_in)
@@ -65,18 +54,15 @@ test "backing out of a long passage passes every place that it was written throu
 }
 
 test "the model is given the whole text so far, to the end of a long passage" {
-  var session = Session()
+  var session = new_session()
+  session.records_requests = true
   while session.innermost().depth < passage_size {
     depth = session.innermost().depth
-    var asked = List<Text>()
-    session.now += 500ms
-    session.frame = session.writer.step(going_in, session.now, text => {
-      asked.push(text)
-      letters.map(_ => 0.2 + session.model.float())
-    })
+    session.asked.clear()
+    session.step(going_in)
 
     // A box beside the crosshair may open too, and the rest are those of the new letters.
-    on_the_way = asked.filter(text => session.frame.text.starts_with(text))
+    on_the_way = session.asked.filter(text => session.frame.text.starts_with(text))
     expect on_the_way.size == session.innermost().depth - depth
     expect on_the_way.last() == session.frame.text
   }
@@ -95,12 +81,12 @@ fn Session.enter_a_box(edit self) {
 
 // Writes a word that leaves the view in the same place among the same boxes, whatever came before.
 fn Session.write_landmark(edit self) {
-  @model = random.new(2)
+  @model = :random(random.new(2), letters.size)
   for _ in 0..12 { @enter_a_box() }
 }
 
 test "the same steering shows the same frames at the end of a long passage as at its start" {
-  var early = Session(), late = Session()
+  var early = new_session(), late = new_session()
   while late.innermost().depth < passage_size { late.step(going_in) }
   early.write_landmark()
   late.write_landmark()

@@ -1,9 +1,6 @@
 // README.md's figures for a model that's sure of the next letter.
 import steering { EvenShare, Frame, Options, Writer }
-
-fn sure_of(letter: Int, count: Int) -> List<F64> {
-  List.filled_by(count, index => if index == letter { 1.0 } else { 0.0 })
-}
+import ./helpers { even, sure_of }
 
 // A step of half a second is then one doubling.
 fn writer_of(count: Int, even_share: EvenShare) -> Writer {
@@ -39,7 +36,7 @@ test "while the nest's edge stays in view, each doubling nests more" {
   var writer = writer_of(nest.letters, nest.even_share), line = 1.0 / F64(nest.letters)
   depths = List.filled_by(5, tick => {
     nesting(writer.step(:pointer(1.0, line), 500ms * tick, text => {
-      if text.is_empty() { List.filled(nest.letters, 1.0) } else { sure_of(0, nest.letters) }
+      if text.is_empty() { even(nest.letters) } else { sure_of(0, nest.letters) }
     }))
   })
 
@@ -62,7 +59,7 @@ test "a model that's sure of a message and its ending delivers it again and agai
 test "an ending with a quarter of its parent takes a second a message" {
   var writer = Writer.with_endings(["a", "b", ".", "c"], ["."]), times = List<Duration>()
   for tick in 0..=100 {
-    frame = writer.step(:pointer(1.0, 2.0 / 3.0), 40ms * tick, _ => [1.0, 1.0, 1.0, 1.0])
+    frame = writer.step(:pointer(1.0, 2.0 / 3.0), 40ms * tick, _ => even(4))
     for _ in frame.finished { times.push(40ms * tick) }
   }
 

@@ -1,27 +1,10 @@
 // An axis can't jump, so it crosses a turning stretch whenever it stops or starts again.
 import steering { Frame, Input, Options, TurnWait, Writer }
-
-type Session {
-  writer: Writer,
-  weights_after: fn(Str) -> List<F64>,
-  now: Duration = 0s,
-  frame: Frame = Frame { boxes: [], text: "" },
-}
-
-fn Session.step(edit self, input: Input, time: Duration = 100ms) {
-  @now += time
-  @frame = @writer.step(input, @now, text => @weights_after(text))
-}
-
-// README.md's weights for "a", "b" and "n".
-fn banana_weights(text: Str) -> List<F64> {
-  if text.is_empty() { return [1.0, 8.0, 1.0] }
-  if text.ends_with("a") { [1.0, 1.0, 8.0] } else { [8.0, 1.0, 1.0] }
-}
+import ./helpers { Session, even }
 
 fn after_writing_bana(options: Options = Options {}) -> Session {
-  var session = Session { writer: Writer(["a", "b", "n"], options), weights_after: banana_weights }
-  for _ in 0..=40 { session.step(:axis(0.52), 20ms) }
+  var session = Session(Writer(["a", "b", "n"], options), :banana, 100ms)
+  _ = session.hold(:axis(0.52), 40, 20ms)
   expect session.frame.text == "bana"
   session
 }
@@ -52,11 +35,11 @@ test "with no turn wait, the same sweeps take a letter away" {
 }
 
 test "coming back across a stretch after a minute away moves nothing and keeps the text" {
-  var session = Session { writer: Writer(["a", "b", "n"]), weights_after: banana_weights }
-  for _ in 0..=60 { session.step(:axis(0.52), 20ms) }
-  for _ in 0..40 { session.step(:axis(0.875), 20ms) }
-  session.expect_still(3000, :absent, 20ms)
-  for index in 0..12 { session.expect_still(1, at_percent(94 - 2 * index), 20ms) }
+  var session = Session(Writer(["a", "b", "n"]), :banana, 20ms)
+  _ = session.hold(:axis(0.52), 60)
+  _ = session.hold(:axis(0.875), 40)
+  session.expect_still(:absent, 3000)
+  for index in 0..12 { session.expect_still(at_percent(94 - 2 * index), 1) }
   expect session.frame.text == "bana"
 }
 
@@ -95,7 +78,7 @@ fn Session.expect_still_across(edit self, side: Side, samples: Samples) {
   for (inset, milliseconds) in samples {
     time = min(1ms * milliseconds, time_left)
     time_left -= time
-    @expect_still(1, inset.map(percent => at_percent(side.start + percent)) else :absent, time)
+    @expect_still(inset.map(percent => at_percent(side.start + percent)) else :absent, 1, time)
   }
 }
 
@@ -118,26 +101,24 @@ test "wherever the writer left, crossing within the wait after a long absence mo
         expect session.step(:axis(F64.nan()), 0s) fails :input_not_finite
       }
 
-      session.expect_still(1, :absent, 1ms * milliseconds)
+      session.expect_still(:absent, 1, 1ms * milliseconds)
     }
 
-    session.expect_still(1, :absent, max(back_at - session.now, 0s))
+    session.expect_still(:absent, 1, max(back_at - session.now, 0s))
     session.expect_still_across(absence.side, absence.samples)
   }
 }
 
-fn even(_text: Str) -> List<F64> { [1.0, 1.0] }
-
 // The root is then four views tall, so there's room to back out.
 fn after_going_in() -> Session {
-  var session = Session { writer: Writer(["a", "b"]), weights_after: even }
-  for _ in 0..=10 { session.step(:axis(0.5)) }
+  var session = Session(Writer(["a", "b"]), :fixed(even(2)), 100ms)
+  _ = session.hold(:axis(0.5), 10)
   session
 }
 
 const backing_out = Input.axis(0.125)
 
-fn Session.expect_still(edit self, count: Int, input: Input, time: Duration = 100ms) {
+fn Session.expect_still(edit self, input: Input, count: Int, time: Duration? = none) {
   before = @frame
   for _ in 0..count {
     @step(input, time)
@@ -147,7 +128,7 @@ fn Session.expect_still(edit self, count: Int, input: Input, time: Duration = 10
 
 // With even weights, the boxes at one depth are all as tall. These depths are in view throughout,
 // and are less than two views tall, so a frame shows their whole height.
-fn Session.expect_doublings(edit self, doublings: F64, input: Input, time: Duration = 100ms) {
+fn Session.expect_doublings(edit self, doublings: F64, input: Input, time: Duration? = none) {
   before = @frame
   @step(input, time)
   for depth in 2..=5 {
@@ -162,37 +143,37 @@ fn height_at(frame: Frame, depth: Int) -> F64 {
 
 test "an axis steers once it has stayed for the wait" {
   var session = after_going_in()
-  session.expect_still(4, backing_out)
+  session.expect_still(backing_out, 4)
   session.expect_doublings(-0.2, backing_out)
   session.expect_doublings(-0.2, backing_out)
 }
 
 test "the step that ends the wait moves for only the rest of its time" {
   var session = after_going_in()
-  session.expect_still(6, backing_out, 60ms)
+  session.expect_still(backing_out, 6, 60ms)
   session.expect_doublings(-0.04, backing_out, 60ms)
   session.expect_doublings(-0.12, backing_out, 60ms)
 }
 
 test "the wait starts again in the other stretch" {
   var session = after_going_in()
-  session.expect_still(3, backing_out)
-  session.expect_still(4, :axis(0.875))
+  session.expect_still(backing_out, 3)
+  session.expect_still(:axis(0.875), 4)
   session.expect_doublings(-0.2, :axis(0.875))
 }
 
 test "a stay goes on anywhere in its stretch" {
   var session = after_going_in()
-  for position in [0.29, 0.06, 0.225, 0.15] { session.expect_still(1, :axis(position)) }
+  for position in [0.29, 0.06, 0.225, 0.15] { session.expect_still(:axis(position), 1) }
   session.expect_doublings(-0.2, backing_out)
   session.expect_doublings(-0.1, :axis(0.075))
 }
 
 test "a short absence neither adds to the stay nor ends it" {
   var session = after_going_in()
-  session.expect_still(3, backing_out)
-  session.expect_still(10, :absent)
-  session.expect_still(1, backing_out)
+  session.expect_still(backing_out, 3)
+  session.expect_still(:absent, 10)
+  session.expect_still(backing_out, 1)
   session.expect_doublings(-0.2, backing_out)
 }
 
@@ -203,40 +184,40 @@ fn already_backing_out() -> Session {
 }
 
 fn Session.expect_a_new_wait(edit self) {
-  @expect_still(4, backing_out)
+  @expect_still(backing_out, 4)
   @expect_doublings(-0.2, backing_out)
 }
 
 test "an absence keeps the stay if the axis is back within 1.5s" {
   var session = already_backing_out()
-  session.expect_still(14, :absent)
+  session.expect_still(:absent, 14)
   session.expect_doublings(-0.2, backing_out)
 }
 
 test "a longer absence starts the stay again" {
   var session = already_backing_out()
-  session.expect_still(14, :absent)
-  session.expect_still(1, :absent, each(1us, 100ms))
+  session.expect_still(:absent, 14)
+  session.expect_still(:absent, 1, each(1us, 100ms))
   session.expect_a_new_wait()
 }
 
 test "the longest step doesn't shorten an absence" {
   var session = already_backing_out()
-  session.expect_still(1, :absent, 5s)
+  session.expect_still(:absent, 1, 5s)
   session.expect_a_new_wait()
 }
 
 test "an absence lasts until the step that comes back, however late that is" {
   var session = already_backing_out()
-  session.expect_still(1, :absent)
-  session.expect_still(1, backing_out, 5s)
-  session.expect_still(3, backing_out)
+  session.expect_still(:absent, 1)
+  session.expect_still(backing_out, 1, 5s)
+  session.expect_still(backing_out, 3)
   session.expect_doublings(-0.2, backing_out)
 }
 
 test "a late step with no absent one just before it keeps the stay" {
   var session = already_backing_out()
-  session.expect_still(each(0, 3), :absent)
+  session.expect_still(:absent, each(0, 3))
   session.expect_doublings(-0.2, backing_out)
   session.expect_doublings(-0.2, backing_out, 5s)
 }
@@ -244,23 +225,23 @@ test "a late step with no absent one just before it keeps the stay" {
 test "short absences don't add up" {
   var session = already_backing_out()
   for _ in 0..2 {
-    session.expect_still(10, :absent)
+    session.expect_still(:absent, 10)
     session.expect_doublings(-0.2, backing_out)
   }
 }
 
 test "an absence goes by the times that are given, even if the clock was set back" {
   var session = already_backing_out()
-  session.expect_still(1, :absent, -1h)
-  session.expect_still(20, :absent)
+  session.expect_still(:absent, 1, -1h)
+  session.expect_still(:absent, 20)
   session.expect_doublings(-0.2, backing_out)
 }
 
 test "a step that fails doesn't end an absence" {
   var session = already_backing_out()
-  session.expect_still(10, :absent)
+  session.expect_still(:absent, 10)
   expect session.step(:axis(F64.nan())) fails :input_not_finite
-  session.expect_still(4, :absent)
+  session.expect_still(:absent, 4)
   session.expect_a_new_wait()
 }
 
@@ -284,46 +265,46 @@ test "nor is an absent step whose weights are refused" {
 test "a stop or a pointer ends the stay" {
   var session = after_going_in()
   input = each(backing_out, Input.axis(0.875))
-  session.expect_still(3, input)
+  session.expect_still(input, 3)
   session.expect_still(
-    1,
     each(Input.axis(each(-3.0, 0.0, 0.05, 0.95, 1.0, 3.0)), Input.pointer(0.5, 0.5)),
+    1,
   )
-  session.expect_still(4, input)
+  session.expect_still(input, 4)
   session.expect_doublings(-0.2, input)
 }
 
 test "going in starts at once, right from a stretch's edge, and ends the stay" {
   var session = after_going_in()
   (input, edge) = each((backing_out, 0.3), (Input.axis(0.875), 0.7))
-  session.expect_still(3, input)
+  session.expect_still(input, 3)
   session.expect_doublings(0.2, :axis(edge))
-  session.expect_still(4, input)
+  session.expect_still(input, 4)
   session.expect_doublings(-0.2, input)
 }
 
 test "a late step adds only the longest step to the stay" {
   var session = after_going_in()
-  session.expect_still(1, backing_out, 5s)
-  session.expect_still(3, backing_out)
+  session.expect_still(backing_out, 1, 5s)
+  session.expect_still(backing_out, 3)
   session.expect_doublings(-0.2, backing_out)
 }
 
 test "a step that's earlier than the last adds nothing to the stay" {
   var session = after_going_in()
-  session.expect_still(3, backing_out)
-  session.expect_still(1, backing_out, -1h)
-  session.expect_still(1, backing_out)
+  session.expect_still(backing_out, 3)
+  session.expect_still(backing_out, 1, -1h)
+  session.expect_still(backing_out, 1)
   session.expect_doublings(-0.2, backing_out)
 }
 
 test "the first step adds nothing to the stay" {
-  var session = Session { writer: Writer(["a", "b"]), weights_after: even }
+  var session = Session { writer: Writer(["a", "b"]), model: :fixed(even(2)), step_time: 100ms }
 
   // This is the part of the stretch that still goes in, since the root can't be backed out of.
   input = Input.axis(0.2625)
   session.step(input, 9h)
-  session.expect_still(4, input)
+  session.expect_still(input, 4)
   before = session.frame
   session.step(input)
   expect session.frame != before
@@ -331,16 +312,16 @@ test "the first step adds nothing to the stay" {
 
 test "a position that isn't finite leaves the stay as it was" {
   var session = after_going_in()
-  session.expect_still(3, backing_out)
+  session.expect_still(backing_out, 3)
   bad = each(F64.nan(), F64.infinity())
   expect session.step(:axis(bad), 50ms) fails :input_not_finite
-  session.expect_still(1, backing_out, 50ms)
+  session.expect_still(backing_out, 1, 50ms)
   session.expect_doublings(-0.2, backing_out)
 }
 
 test "a step whose weights are refused leaves the stay as it was" {
   var session = after_going_in()
-  session.expect_still(3, backing_out)
+  session.expect_still(backing_out, 3)
 
   // More boxes then open, so the step asks for weights even if it moves nothing.
   session.writer.options.open_height = 0.01
@@ -348,13 +329,13 @@ test "a step whose weights are refused leaves the stay as it was" {
   expect session.writer.step(input, session.now + 50ms, _ => []) fails :wrong_weight_count(2, 0)
   session.writer.options = Options {}
 
-  session.expect_still(1, backing_out)
+  session.expect_still(backing_out, 1)
   session.expect_doublings(-0.2, backing_out)
 }
 
 test "a wait that's shortened counts from the start of the stay" {
   var session = after_going_in()
-  session.expect_still(2, backing_out)
+  session.expect_still(backing_out, 2)
   session.writer.options.turn_wait = 250ms
   session.expect_doublings(-0.1, backing_out)
   session.expect_doublings(0.2, :axis(0.3))
@@ -362,17 +343,17 @@ test "a wait that's shortened counts from the start of the stay" {
 
 test "time that was spent waiting isn't made up when the wait is taken away" {
   var session = after_going_in()
-  session.expect_still(4, backing_out)
+  session.expect_still(backing_out, 4)
   session.writer.options.turn_wait = 0s
   session.expect_doublings(-0.2, backing_out)
 }
 
 test "a wait that's lengthened holds an axis that was already steering" {
   var session = after_going_in()
-  session.expect_still(4, backing_out)
+  session.expect_still(backing_out, 4)
   session.expect_doublings(-0.2, backing_out)
   session.writer.options.turn_wait = 2s
-  session.expect_still(15, backing_out)
+  session.expect_still(backing_out, 15)
   session.expect_doublings(-0.2, backing_out)
 }
 

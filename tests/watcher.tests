@@ -1,5 +1,6 @@
 // Drives a Writer as a caller would, and checks the rules on every frame from what it returns.
 import steering { Frame, Input, LetterBox, Message, Options, Writer }
+import ./helpers { even, sure_of }
 import ./steered { Move, Step, doublings_in_last, steered }
 
 // Within each of these no letter begins or ends another, so a text names just one box.
@@ -25,8 +26,8 @@ pub type Model =
 
 fn weights_of(model: Model, count: Int, text: Str, request: Int) -> List<F64> {
   seed = match model {
-    :even => return List.filled(count, 1.0)
-    :certain => return List.filled_by(count, letter => if letter == count / 2 { 1.0 } else { 0.0 })
+    :even => return even(count)
+    :certain => return sure_of(count / 2, count)
     :by_text => text.size * 31 + text.last_bytes(3).bytes.sum(byte => Int(byte) * Int(byte))
     :fickle => request
   }
@@ -218,7 +219,7 @@ fn Watcher.check_nesting(self, boxes: [Named]) {
 }
 
 fn check_share(share: F64, answer: Answer, letter: Int) {
-  (weights, even) = (answer.weights, 1.0 / F64(answer.weights.size))
+  (weights, equal_part) = (answer.weights, 1.0 / F64(answer.weights.size))
   var sum = 0.0
   for weight in weights { sum += weight }
 
@@ -227,9 +228,9 @@ fn check_share(share: F64, answer: Answer, letter: Int) {
   if weights.has(0.0) { even_share = max(even_share, 1e-6) }
   if weights.count(weight => weight > 0.0) == 1 { even_share = max(even_share, 0.001) }
 
-  expect share > even_share * even - 1e-9
-  likelihood = if sum == 0.0 { even } else { weights[letter] / sum }
-  expect (share - ((1.0 - even_share) * likelihood + even_share * even)).abs() < 1e-8
+  expect share > even_share * equal_part - 1e-9
+  likelihood = if sum == 0.0 { equal_part } else { weights[letter] / sum }
+  expect (share - ((1.0 - even_share) * likelihood + even_share * equal_part)).abs() < 1e-8
 }
 
 // A likelier letter is never shorter, by more than the one unit that rounding an edge may take.

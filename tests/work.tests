@@ -2,43 +2,31 @@
 // It's measured by the bytes that the step allocates, since a test's clock doesn't run.
 import sim
 import steering { Frame, Input, Options, Writer }
+import ./helpers { Session, even, sure_of }
 
 const letters: List<Text> = ["a", "b", "c"]
 
 // Half a second is then ten doublings, which writes 200 of a letter that has all the weight.
 const hurried = Options { speed: 20.0, open_height: 1.0, longest_step: 500ms }
 
-type Session {
-  writer: Writer,
-  weights: List<F64>,
-  now: Duration = 0s,
-  frame: Frame = Frame { boxes: [], text: "" },
-}
-
-fn weights_for(likely_letter: Int) -> List<F64> {
-  List.filled_by(letters.size, letter => if letter == likely_letter { 1.0 } else { 0.0 })
-}
-
-fn Session.new(likely_letter: Int) -> Session {
-  var session = Session { writer: Writer(letters, hurried), weights: weights_for(likely_letter) }
-  _ = session.step(:absent, 0s)
+fn new_session(weights: [F64], endings: [Text] = []) -> Session {
+  var session = Session(Writer.with_endings(letters, endings, hurried), :fixed(weights), 500ms)
+  session.records_requests = false
   session
 }
 
-// Returns the bytes that the step allocated.
-fn Session.step(edit self, input: Input, time: Duration) -> Int {
-  @now += time
-  sim.bytes_allocated(() => { @frame = @writer.step(input, @now, _ => @weights) })
+fn Session.bytes_to_step(edit self, input: Input, time: Duration) -> Int {
+  sim.bytes_allocated(() => @step(input, time))
 }
 
 test "a pointer left in a corner doesn't slow the steps down, and nor does erasing what it wrote" {
   (letter, corner) = each((0, Input.pointer(0.9, 0.0)), (2, Input.pointer(0.9, 1.0)))
-  var early = Session(letter), late = Session(letter)
-  while early.frame.text.size < 300 { _ = early.step(corner, 500ms) }
-  while late.frame.text.size < 5000 { _ = late.step(corner, 500ms) }
+  var early = new_session(sure_of(letter, 3)), late = new_session(sure_of(letter, 3))
+  while early.frame.text.size < 300 { early.step(corner) }
+  while late.frame.text.size < 5000 { late.step(corner) }
 
   input = each(corner, Input.pointer(0.0, 0.5))
-  expect late.step(input, 16ms) < 2 * early.step(input, 16ms)
+  expect late.bytes_to_step(input, 16ms) < 2 * early.bytes_to_step(input, 16ms)
 }
 
 type Letter = Int where 0 <= it < 3
@@ -46,7 +34,7 @@ type Quarters = Int where 0 <= it <= 4
 type StepCount = Int where 2 <= it <= 12
 
 // A leg goes in at full speed, and then tries ordinary frames with the pointer at (x, y).
-data Leg { likely_letter: Letter, aim: Quarters, count: StepCount, x: Quarters, y: Quarters }
+data Leg { likely_letter: Letter, toward: Quarters, count: StepCount, x: Quarters, y: Quarters }
 type Legs = List<Leg> where it.size <= 4
 
 // A step may work on the boxes of the frames before and after it, and on the letters that it writes
@@ -64,7 +52,7 @@ fn Session.hold_within_budget(edit self, x: Quarters, y: Quarters, time: Duratio
   var was_over = false
   for _ in 0..count {
     before = @frame
-    bytes = @step(:pointer(F64(x) / 4.0, F64(y) / 4.0), time)
+    bytes = @bytes_to_step(:pointer(F64(x) / 4.0, F64(y) / 4.0), time)
     allowed = budget(before, @frame)
     expect bytes <= allowed or not was_over
     was_over = bytes > allowed
@@ -72,10 +60,10 @@ fn Session.hold_within_budget(edit self, x: Quarters, y: Quarters, time: Duratio
 }
 
 test "wherever the writer goes, a step does no work for letters that are out of view" (legs: Legs) {
-  var session = Session(0)
+  var session = new_session(sure_of(0, 3))
   for leg in legs {
-    session.weights = weights_for(leg.likely_letter)
-    session.hold_within_budget(4, leg.aim, 500ms, leg.count)
+    session.model = :fixed(sure_of(leg.likely_letter, 3))
+    session.hold_within_budget(4, leg.toward, 500ms, leg.count)
     session.hold_within_budget(leg.x, leg.y, 16ms, 2)
   }
 }
@@ -90,7 +78,7 @@ fn bytes_held(writer: Writer) -> Int {
 fn Session.talk(edit self, message_count: Int) -> (Int, Int) {
   var finished = 0, most_allocated = 0, most_held = 0
   while finished < message_count {
-    most_allocated = max(most_allocated, @step(:pointer(1.0, 0.4), 100ms))
+    most_allocated = max(most_allocated, @bytes_to_step(:pointer(1.0, 0.4), 100ms))
     most_held = max(most_held, bytes_held(@writer))
     finished += @frame.finished.size
   }
@@ -99,11 +87,7 @@ fn Session.talk(edit self, message_count: Int) -> (Int, Int) {
 }
 
 test "after 20,000 messages a step does no more work, and the writer holds no more" {
-  var session = Session {
-    writer: Writer.with_endings(letters, ["c"], hurried),
-    weights: [1.0, 1.0, 1.0],
-  }
-
+  var session = new_session(even(3), endings: ["c"])
   early = session.talk(1000)
   _ = session.talk(18_000)
   late = session.talk(1000)
@@ -111,34 +95,26 @@ test "after 20,000 messages a step does no more work, and the writer holds no mo
 }
 
 test "a long message is delivered whole, and then forgotten" {
-  var session = Session {
-    writer: Writer.with_endings(letters, ["c"], hurried),
-    weights: weights_for(0),
-  }
-
-  while session.frame.text.size < 100_000 { _ = session.step(:pointer(0.9, 0.0), 500ms) }
+  var session = new_session(sure_of(0, 3), endings: ["c"])
+  while session.frame.text.size < 100_000 { session.step(:pointer(0.9, 0.0)) }
   (written, held) = (session.frame.text, bytes_held(session.writer))
 
-  session.weights = weights_for(2)
-  while session.frame.finished.is_empty() { _ = session.step(:pointer(1.0, 0.5), 100ms) }
+  session.model = :fixed(sure_of(2, 3))
+  while session.frame.finished.is_empty() { session.step(:pointer(1.0, 0.5), 100ms) }
   expect session.frame.finished[0].text.starts_with(written)
   expect bytes_held(session.writer) < held / 1000
 }
 
 test "endings that were slid through slow no step down, and heading in finishes them all" {
-  var session = Session {
-    writer: Writer.with_endings(letters, ["a"], hurried),
-    weights: weights_for(0),
-  }
-
+  var session = new_session(sure_of(0, 3), endings: ["a"])
   while session.frame.text.size < 20_000 {
-    _ = session.step(:pointer(0.9, 0.0), 500ms)
+    session.step(:pointer(0.9, 0.0))
     expect session.frame.finished.is_empty()
   }
 
   session.hold_within_budget(3, 0, 16ms, 4)
   written = session.frame.text.size
-  _ = session.step(:pointer(1.0, 0.0), 16ms)
+  session.step(:pointer(1.0, 0.0), 16ms)
   expect session.frame.finished.size + session.frame.text.size >= written
   expect session.frame.boxes[0].depth == 0  // No ending that fills the view is left.
 }
