@@ -1,13 +1,10 @@
+import ./tests/helpers { ModelDown, Session, even }
+
 const abcd: List<Text> = ["a", "b", "c", "d"]
 
-fn even(_text: Str) -> List<F64> { [1.0, 1.0, 1.0, 1.0] }
-
-// Holds one input for a while, at 50 frames a second.
-fn Writer.hold(edit self, input: Input, time: Duration) -> Frame {
-  start = @last_time else 0s
-  var frame = @step(input, start, even)
-  for count in 1..=time / 20ms { frame = @step(input, start + 20ms * count, even) }
-  frame
+// At the default speed a letter then takes 50 steps, which make two doublings.
+fn new_session(letters: [Text] = abcd, options: Options = Options {}) -> Session {
+  Session(Writer(letters, options), :fixed(even(4)), 20ms)
 }
 
 test "at first the root is as tall as the view, and nothing is written" {
@@ -50,69 +47,77 @@ test "even a letter that's certain isn't written until it's steered into" {
   expect writer.step(:absent, 0s, _ => [1.0, 0.0]).text == ""
 }
 
-// A third of the way down is 0.1111… in base 4, and each letter takes two doublings.
+// A third of the way down is 0.1111… in base 4.
+const toward_b = Input.pointer(1.0, 1.0 / 3.0)
+
 test "pointing at one place writes its letters, and backing out removes them one by one" {
-  var writer = Writer(abcd)
-  expect writer.hold(:pointer(1.0, 1.0 / 3.0), 3.1s).text == "bbb"
+  var session = new_session()
+  expect session.hold(toward_b, 155).last() == "bbb"
   for remaining in ["bb", "b", "", ""] {
-    expect writer.hold(:pointer(0.0, 0.5), 1s).text == remaining
+    expect session.hold(:pointer(0.0, 0.5), 50).last() == remaining
   }
 }
 
 test "an axis writes, stops and backs out" {
-  var writer = Writer(abcd)
-  written = writer.hold(:axis(0.5 + 0.2 / 3.0), 2.1s)
-  expect written.text == "cc"
-  expect writer.hold(:axis(each(0.0, 1.0)), 1s) == written
-  expect writer.hold(:axis(0.125), 1s).text == "c"
+  var session = new_session()
+  expect session.hold(:axis(0.5 + 0.2 / 3.0), 105).last() == "cc"
+  written = session.frame
+  _ = session.hold(:axis(each(0.0, 1.0)), 50)
+  expect session.frame == written
+  expect session.hold(:axis(0.125), 50).last() == "c"
 }
 
 test "nothing moves while the pointer rests or is away" {
-  var writer = Writer(abcd)
-  before = writer.hold(:pointer(0.9, 0.3), 3s)
-  expect writer.hold(each(Input.absent, Input.pointer(0.52, 0.48)), 5s) == before
+  var session = new_session()
+  _ = session.hold(:pointer(0.9, 0.3), 150)
+  before = session.frame
+  _ = session.hold(each(Input.absent, Input.pointer(0.52, 0.48)), 250)
+  expect session.frame == before
 }
 
 test "the first step after a pause moves by one frame, however long the pause was" {
-  var paused = Writer(abcd)
-  _ = paused.hold(:pointer(0.9, 0.3), 1s)
+  var paused = new_session()
+  _ = paused.hold(:pointer(0.9, 0.3), 50)
   var steady = copy paused
-  pause = each(20ms, 60ms, 5s)
-  _ = paused.hold(each(Input.absent, Input.pointer(0.5, 0.5), Input.axis(1.0)), pause)
+  _ = paused.hold(each(Input.absent, Input.pointer(0.5, 0.5), Input.axis(1.0)), each(1, 3, 250))
 
-  input = Input.pointer(1.0, 0.3)
-  expect paused.step(input, 1.02s + pause, even) == steady.step(input, 1.02s, even)
+  paused.step(:pointer(1.0, 0.3))
+  steady.step(:pointer(1.0, 0.3))
+  expect paused.frame == steady.frame
 }
 
 test "time that passes while the speed is zero isn't made up for later" {
-  var paused = Writer(abcd)
-  _ = paused.step(:absent, 0s, even)
-  var steady = copy paused
-  paused.options.speed = 0.0
-  _ = paused.hold(:pointer(1.0, 0.3), 1s)
-  paused.options.speed = 2.0
-  expect paused.step(:pointer(1.0, 0.3), 1.02s, even) == steady.step(:pointer(1.0, 0.3), 20ms, even)
+  var paused = new_session(), steady = new_session()
+  paused.writer.options.speed = 0.0
+  _ = paused.hold(:pointer(1.0, 0.3), 50)
+  paused.writer.options.speed = 2.0
+
+  paused.step(:pointer(1.0, 0.3))
+  steady.step(:pointer(1.0, 0.3))
+  expect paused.frame == steady.frame
 }
 
 test "a stall counts as one longest step" {
-  var stalled = Writer(abcd)
-  _ = stalled.step(:absent, 0s, even)
-  var steady = copy stalled
-  expect stalled.step(:pointer(1.0, 0.3), 1h, even) == steady.step(:pointer(1.0, 0.3), 100ms, even)
+  var stalled = new_session(), steady = new_session()
+  stalled.step(:pointer(1.0, 0.3), 1h)
+  steady.step(:pointer(1.0, 0.3), 100ms)
+  expect stalled.frame == steady.frame
 }
 
 test "a clock that's set back moves nothing, and steering goes on from there" {
-  var writer = Writer(abcd)
-  before = writer.hold(:pointer(1.0, 1.0 / 3.0), 1.1s)
-  expect writer.step(:pointer(1.0, 1.0 / 3.0), -5h, even) == before
-  expect writer.hold(:pointer(1.0, 1.0 / 3.0), 1s).text == "bb"
+  var session = new_session()
+  _ = session.hold(toward_b, 55)
+  before = session.frame
+  session.step(toward_b, -5h)
+  expect session.frame == before
+  expect session.hold(toward_b, 50).last() == "bb"
 }
 
 test "the speed can be changed while writing" {
-  var writer = Writer(abcd)
-  expect writer.hold(:pointer(1.0, 1.0 / 3.0), 1.1s).text == "b"
-  writer.options.speed = 6.0
-  expect writer.hold(:pointer(1.0, 1.0 / 3.0), 1s).text == "bbbb"
+  var session = new_session()
+  expect session.hold(toward_b, 55).last() == "b"
+  session.writer.options.speed = 6.0
+  expect session.hold(toward_b, 50).last() == "bbbb"
 }
 
 test "an alphabet that can't be steered through is refused" {
@@ -142,7 +147,7 @@ test "bad weights are refused for a box at any depth, and not only for the root"
   var writer = Writer(abcd, Options { open_height: 0.05 })
   bad: List<F64> = each([1.0, 1.0, 1.0, 1.0, 0.0], [1.0, 1.0, 1.0, -1.0])
   problem: StepError = if bad.size == 5 { :wrong_weight_count(4, 5) } else { :bad_weight(3) }
-  expect writer.step(:absent, 0s, text => if text == "dc" { bad } else { even(text) }) fails problem
+  expect writer.step(:absent, 0s, text => if text == "dc" { bad } else { even(4) }) fails problem
 }
 
 test "a refusal says what was wrong" {
@@ -150,23 +155,24 @@ test "a refusal says what was wrong" {
   expect "{StepError.wrong_weight_count(27, 26)}" == "expected 27 weights, but got 26"
 }
 
-data ModelDown {}
-
-fn broken(_text: Str) -> List<F64> { fail ModelDown {} }
-
 test "a step whose weights fail can be tried again, as if it had never been" {
-  var writer = Writer(abcd, Options { speed: 20.0 })
-  _ = writer.hold(:pointer(1.0, 0.3), 1s)
-  var undisturbed = copy writer
+  var session = new_session(options: Options { speed: 20.0 })
+  _ = session.hold(:pointer(1.0, 0.3), 50)
+  var undisturbed = copy session
   input = each(Input.pointer(1.0, 0.3), Input.pointer(0.0, 0.1))
-  expect writer.step(input, 1.1s, broken) fails ModelDown {}
-  expect writer.step(input, 1.1s, even) == undisturbed.step(input, 1.1s, even)
+  session.model = :down
+  expect session.step(input, 100ms) fails ModelDown {}
+
+  session.model = undisturbed.model
+  session.step(input, 0s)
+  undisturbed.step(input, 100ms)
+  expect session.frame == undisturbed.frame
 }
 
 test "a letter can be several characters, and is written and removed whole" {
-  var writer = Writer(["é", "the ", "👩‍🚀", "\n"])
-  expect writer.hold(:pointer(1.0, 0.6), 2.2s).text == "👩‍🚀the "
-  expect writer.hold(:pointer(0.0, 0.5), 1s).text == "👩‍🚀"
+  var session = new_session(["é", "the ", "👩‍🚀", "\n"])
+  expect session.hold(:pointer(1.0, 0.6), 110).last() == "👩‍🚀the "
+  expect session.hold(:pointer(0.0, 0.5), 50).last() == "👩‍🚀"
 }
 
 test "each of 20,000 letters has room, though one has all the weight" {
@@ -183,7 +189,7 @@ test "each of 20,000 letters has room, though one has all the weight" {
 
 test "the options work at their limits, and so does any time" {
   var writer = Writer(abcd, Options { speed: 20.0, open_height: 0.001, longest_step: 500ms })
-  _ = writer.step(:absent, Duration.from_ms(Int.min_value()), even)
-  expect writer.step(:pointer(1.0, 1.0 / 3.0), 0s, even).text.starts_with("bbbb")
-  expect writer.step(:pointer(0.0, 0.5), Duration.from_ms(Int.max_value()), even).text == ""
+  _ = writer.step(:absent, Duration.from_ms(Int.min_value()), _ => even(4))
+  expect writer.step(toward_b, 0s, _ => even(4)).text.starts_with("bbbb")
+  expect writer.step(:pointer(0.0, 0.5), Duration.from_ms(Int.max_value()), _ => even(4)).text == ""
 }

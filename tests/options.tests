@@ -1,17 +1,18 @@
 // Each option does what README.md says, across its whole range.
 import steering { Frame, Input, Options, Writer }
+import ./helpers { Session, even }
 
-const letters: List<Text> = ["a", "b"]
-
-fn even(_text: Str) -> List<F64> { [1.0, 1.0] }
+fn new_session(options: Options) -> Session {
+  Session(Writer(["a", "b"], options), :fixed(even(2)), 100ms)
+}
 
 // The frame after one step from the start. The options are given either way that a caller can.
 fn first_move(options: Options, input: Input, time: Duration) -> Frame {
   is_set_later = each(false, true)
-  var writer = Writer(letters, if is_set_later { Options {} } else { options })
-  _ = writer.step(:absent, 0s, even)
-  if is_set_later { writer.options = options }
-  writer.step(input, time, even)
+  var session = new_session(if is_set_later { Options {} } else { options })
+  if is_set_later { session.writer.options = options }
+  session.step(input, time)
+  session.frame
 }
 
 // Whether the boxes have doubled this many times. It can tell up to two, from the first letter's
@@ -51,14 +52,14 @@ test "with no rest radius, the least move from the crosshair counts" {
 }
 
 test "a tremor in any direction within a wide rest radius moves nothing" {
-  var writer = Writer(letters, Options { rest_radius: 0.25 })
-  _ = writer.step(:absent, 0s, even)
-  for tick in 1..10 { _ = writer.step(:pointer(1.0, 0.4), 100ms * tick, even) }
+  var session = new_session(Options { rest_radius: 0.25 })
+  _ = session.hold(:pointer(1.0, 0.4), 9)
+  session.step(:absent)
 
-  still = writer.step(:absent, 1s, even)
+  still = session.frame
   for tick in 11..50 {
-    input = Input.pointer(0.5 + 0.249 * F64(tick).cos(), 0.5 + 0.249 * F64(tick).sin())
-    expect writer.step(input, 100ms * tick, even) == still
+    session.step(:pointer(0.5 + 0.249 * F64(tick).cos(), 0.5 + 0.249 * F64(tick).sin()))
+    expect session.frame == still
   }
 }
 
