@@ -1,4 +1,4 @@
-import ./tests/helpers { ModelDown, Session, even }
+import ./tests/helpers { ModelDown, Session, even, repeated }
 
 const abcd: List<Text> = ["a", "b", "c", "d"]
 
@@ -56,6 +56,12 @@ test "pointing at one place writes its letters, and backing out removes them one
   for remaining in ["bb", "b", "", ""] {
     expect session.hold(:pointer(0.0, 0.5), 50).last() == remaining
   }
+}
+
+test "going in along the line between two boxes writes the lower one, and then its first letters" {
+  var session = Session(Writer(["a", "b"]), :fixed(even(2)), 70ms)
+  expect session.hold(:pointer(1.0, 0.5), 25)
+    == repeated("", 7) + repeated("b", 7) + repeated("ba", 7) + repeated("baa", 4)
 }
 
 test "an axis writes, stops and backs out" {
@@ -153,6 +159,17 @@ test "bad weights are refused for a box at any depth, and not only for the root"
 test "a refusal says what was wrong" {
   expect "{AlphabetError.repeated_letter("a")}" == `the letter "a" is in the alphabet twice`
   expect "{StepError.wrong_weight_count(27, 26)}" == "expected 27 weights, but got 26"
+}
+
+fn refusal_of(letters: [Text], endings: [Text]) -> Text? {
+  _ = Writer.with_endings(letters, endings) catch error { return "{error}" }
+  none
+}
+
+test refusal_of {
+  ["a"], []              => "an alphabet needs at least two letters"
+  ["a", ""], []          => "the letter at index 1 is empty"
+  ["a", "b"], ["a", "b"] => "an alphabet needs a letter that isn't an ending"
 }
 
 test "a step whose weights fail can be tried again, as if it had never been" {

@@ -1,6 +1,6 @@
 // A message is finished by steering on into an ending's box.
 import steering { AlphabetError, EndingsError, Input, Message, Options, Speed, Writer }
-import ./helpers { ModelDown, Session, even, repeated }
+import ./helpers { ModelDown, Session, even, repeated, without_repeats }
 
 const letters: List<Text> = ["a", "b", ".", "!"]
 const endings: List<Text> = [".", "!"]
@@ -101,9 +101,7 @@ test "an axis finishes a message too" {
 
 test "an ending that isn't finished is backed out of like any letter" {
   var session = about_to_finish()
-  var texts = session.hold(:pointer(0.0, 0.6), 40)
-  texts.dedup()
-  expect texts == ["b.", "b", ""]
+  expect without_repeats(session.hold(:pointer(0.0, 0.6), 40)) == ["b.", "b", ""]
 }
 
 test "backing out stops at a finished ending, where the view is as a new writer's" {
@@ -193,6 +191,13 @@ test "heading in finishes an ending that was slid into, right up to a tie" {
     )
   )
 
+  expect session.frame.finished == [b_by_stop] and session.frame.text == ""
+}
+
+test "an ending that was slid into outlasts a long absence, and the next step in finishes it" {
+  var session = slid_into_an_ending(x: 0.501)
+  expect session.hold(:absent, 100) == repeated("b.", 100)
+  session.step(each(Input.pointer(1.0, 0.5), Input.axis(0.5)))
   expect session.frame.finished == [b_by_stop] and session.frame.text == ""
 }
 

@@ -42,6 +42,12 @@ pub fn Session.hold(edit self, input: Input, count: Int, time: Duration? = none)
 
 pub fn repeated(text: Str, count: Int) -> List<Text> { List<Text>.filled(count, text) }
 
+// Keeps one of each run of equal texts.
+pub fn without_repeats(take texts: List<Text>) -> List<Text> {
+  texts.dedup()
+  texts
+}
+
 pub type FakeModel =
   | fixed(List<F64>)              // It gives these weights after any text.
   | random(rng: Rng, count: Int)  // It never gives the same weights twice.
