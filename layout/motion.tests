@@ -17,9 +17,9 @@ test "going forward doubles the boxes around the point that's aimed at" {
   expect moved(1.0, 0.5, 1.0) == [-0.75, 1.25]
 }
 
-test "going back halves them" { expect moved(-1.0, 0.0, 1.0) == [0.25, 0.75] }
+test "going back halves the boxes" { expect moved(-1.0, 0.0, 1.0) == [0.25, 0.75] }
 
-test "heading down slides them up, at the same rate with a trace of zoom or with none" {
+test "heading down slides the boxes up, at the same rate with a trace of zoom or with none" {
   expect moved(each(0.0, 1e-300, -1e-12), 1.0, 1.0) == [-0.346574, 0.653426]
 }
 

@@ -48,7 +48,7 @@ test "from an even share of 0.001 up, each part is in proportion to its weight" 
   }
 }
 
-test "below that too, unless one letter has nearly all the weight" {
+test "below an even share of 0.001, parts follow the weights unless one has nearly all of them" {
   weights: List<F64> = each([4.0, 3.0, 1.0, 0.0], [999.0, 1.0], [1.0, 1e-5, 1.0])
   check_proportions(weights, each(0, 1, 1000, 999_999))
 }

@@ -10,7 +10,7 @@ fn new_session(alphabet: [Text] = letters, options: Options = Options {}) -> Ses
 }
 
 const toward_b = Input.pointer(1.0, 0.4)
-const b_by_stop = Message { text: "b", ending: "." }
+const b_by_full_stop = Message { text: "b", ending: "." }
 
 // One more step toward "b" finishes it.
 fn about_to_finish() -> Session {
@@ -69,11 +69,11 @@ test "an ending's characters inside another letter end nothing" {
 test "steering on into an ending finishes the message, and the next is written inside it" {
   var session = about_to_finish()
   session.step(toward_b)
-  expect session.frame.finished == [b_by_stop] and session.frame.text == ""
+  expect session.frame.finished == [b_by_full_stop] and session.frame.text == ""
 
   expect session.hold(toward_b, 28) == repeated("", 6) + repeated("b", 15) + repeated("b.", 7)
   session.step(toward_b)
-  expect session.frame.finished == [b_by_stop] and session.frame.text == ""
+  expect session.frame.finished == [b_by_full_stop] and session.frame.text == ""
   expect session.asked.all(text => not text.contains(".") and not text.contains("!"))
 }
 
@@ -92,11 +92,11 @@ test "the ending's box becomes the root, and no box moves" {
   expect session.frame.boxes == boxes and session.asked.size == plain.asked.size
 }
 
-test "an axis finishes a message too" {
+test "an axis can finish a message" {
   var session = new_session()
   _ = session.hold(:axis(0.46), 35)
   session.step(:axis(0.46))
-  expect session.frame.finished == [b_by_stop]
+  expect session.frame.finished == [b_by_full_stop]
 }
 
 test "an ending that isn't finished is backed out of like any letter" {
@@ -118,7 +118,7 @@ test "a step that fails finishes nothing, and the message is finished once when 
   expect session.step(toward_b) fails ModelDown {}
   session.model = :fixed(even(4))
   session.step(toward_b, 0s)
-  expect session.frame.finished == [b_by_stop]
+  expect session.frame.finished == [b_by_full_stop]
   _ = session.hold(toward_b, 1)
 }
 
@@ -127,11 +127,11 @@ fn slid_into_an_ending(x: F64 = 0.5) -> Session {
   var session = new_session()
   expect session.hold(:pointer(1.0, 0.35), 36).last() == "bb"
   expect session.hold(:pointer(x, 1.0), 40).last() == "b."
-  expect session.is_filled_by_a_stop()
+  expect session.is_filled_by_a_full_stop()
   session
 }
 
-fn Session.is_filled_by_a_stop(self) -> Bool {
+fn Session.is_filled_by_a_full_stop(self) -> Bool {
   box = @frame.boxes[0]
   box.letter == "." and box.is_ending and box.top == 0.0 and box.bottom == 1.0 and box.left == 0.0
 }
@@ -141,27 +141,32 @@ test "sliding, resting and backing out finish nothing, even inside an ending tha
   expect session.hold(:pointer(0.5, 0.5), 10) == repeated("b.", 10)
   session.step(:pointer(0.0, 0.5), 10ms)
   expect session.frame.text == "b." and session.frame.finished.is_empty()
-  expect session.is_filled_by_a_stop()
+  expect session.is_filled_by_a_full_stop()
 
   session.step(:pointer(1.0, 0.5))
-  expect session.frame.finished == [b_by_stop] and session.frame.text == ""
+  expect session.frame.finished == [b_by_full_stop] and session.frame.text == ""
 }
 
-test "nor does a step that heads in but has no time or speed to, or one that's only rounded to it" {
+test "a step that heads in finishes nothing unless it makes the boxes grow" {
   var session = slid_into_an_ending()
-  (input, time, speed) = each(
-    (Input.axis(0.29), 70ms, 2.0),  // This is waiting.
-    (Input.pointer(1.0, 0.5), 0s, 2.0),
-    (Input.pointer(1.0, 0.5), -1s, 2.0),
-    (Input.pointer(1.0, 0.5), 70ms, 0.0),
-    (Input.pointer(0.54, 0.5), 70ms, 20.0),  // This is on the rim of the rest radius.
-    (Input.axis(0.95), 70ms, 20.0),
-    (Input.absent, 70ms, 2.0),
+  (x, time, speed) = each(
+    (1.0, 0s, 2.0),
+    (1.0, -1s, 2.0),
+    (1.0, 70ms, 0.0),
+    (0.54, 70ms, 20.0),  // This is on the rim of the rest radius, give or take a rounding error.
   )
 
   session.writer.options.speed = Speed(speed)
-  session.step(input, time)
-  expect session.frame.finished.is_empty() and session.is_filled_by_a_stop()
+  session.step(:pointer(x, 0.5), time)
+  expect session.frame.finished.is_empty() and session.is_filled_by_a_full_stop()
+}
+
+test "an axis that's waiting or at a stop finishes nothing, and nor does an absent input" {
+  var session = slid_into_an_ending()
+  (input, speed) = each((Input.axis(0.29), 2.0), (Input.axis(0.95), 20.0), (Input.absent, 2.0))
+  session.writer.options.speed = Speed(speed)
+  session.step(input)
+  expect session.frame.finished.is_empty() and session.is_filled_by_a_full_stop()
 }
 
 test "an axis in a turning stretch finishes nothing, and a little nearer its middle it does" {
@@ -169,9 +174,9 @@ test "an axis in a turning stretch finishes nothing, and a little nearer its mid
   session.writer.options.turn_wait = 0s
   (turning, heading_in) = each((each(0.225, 0.226, 0.2999), 0.3), (each(0.775, 0.774, 0.7001), 0.7))
   session.step(:axis(turning), 10ms)
-  expect session.frame.finished.is_empty() and session.is_filled_by_a_stop()
+  expect session.frame.finished.is_empty() and session.is_filled_by_a_full_stop()
   session.step(:axis(heading_in), 10ms)
-  expect session.frame.finished == [b_by_stop]
+  expect session.frame.finished == [b_by_full_stop]
 }
 
 test "a pointer that's all but sliding leaves an ending in the text, to be backed out of" {
@@ -191,20 +196,20 @@ test "heading in finishes an ending that was slid into, right up to a tie" {
     )
   )
 
-  expect session.frame.finished == [b_by_stop] and session.frame.text == ""
+  expect session.frame.finished == [b_by_full_stop] and session.frame.text == ""
 }
 
 test "an ending that was slid into outlasts a long absence, and the next step in finishes it" {
   var session = slid_into_an_ending(x: 0.501)
   expect session.hold(:absent, 100) == repeated("b.", 100)
   session.step(each(Input.pointer(1.0, 0.5), Input.axis(0.5)))
-  expect session.frame.finished == [b_by_stop] and session.frame.text == ""
+  expect session.frame.finished == [b_by_full_stop] and session.frame.text == ""
 }
 
 test "a pointer that's further up or down than right finishes nothing" {
   var session = slid_into_an_ending(x: 0.501)
   (x, y) = each((0.75, 0.76), (0.75, 0.24), (0.99, 1.0))
-  expect session.hold(:pointer(x, y), 1) == ["b."] and session.is_filled_by_a_stop()
+  expect session.hold(:pointer(x, y), 1) == ["b."] and session.is_filled_by_a_full_stop()
 }
 
 // An axis that slides up then runs into the ending.
@@ -230,11 +235,11 @@ test "an axis at the edge of heading in finishes a message by itself" {
 test "one step can finish several messages, and returns the oldest first" {
   var session = new_session(options: Options { speed: 20.0, longest_step: 500ms })
   session.step(:pointer(1.0, 0.213), 475ms)
-  expect session.frame.finished == [Message { text: "a", ending: "!" }, b_by_stop]
+  expect session.frame.finished == [Message { text: "a", ending: "!" }, b_by_full_stop]
   expect session.frame.text == ""
 }
 
-test "an empty message is returned too" {
+test "a message with no letters is delivered like any other" {
   var session = new_session()
   expect session.hold(:pointer(1.0, 0.6), 21) == repeated("", 14) + repeated(".", 7)
   session.step(:pointer(1.0, 0.6))
@@ -253,4 +258,6 @@ fn is_too_short(alphabet: [Text]) -> Bool {
   false
 }
 
-test "a caller with no endings has no new failures to handle" { expect is_too_short(["a"]) }
+test "a caller with no endings has only the alphabet's failures to handle" {
+  expect is_too_short(["a"])
+}

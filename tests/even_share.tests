@@ -36,12 +36,12 @@ test "the even share divides the boxes at every depth" {
   check_edges(letters_inside(frame, "a"), 0.0, [0.2025, 0.36, 0.4275, 0.45])
 }
 
-test "at 1 all letters are alike, and the weights are still checked" {
+test "at an even share of 1, all letters are alike, and the weights are still checked" {
   check_edges(first_letters(new_session(1.0).frame), 0.0, [0.25, 0.5, 0.75, 1.0])
   expect new_session(1.0, [4.0, 3.0, -1.0, 0.0]) fails StepError.bad_weight(2)
 }
 
-test "at 0 the boxes follow the weights" {
+test "at an even share of 0, the boxes follow the weights" {
   session = new_session(0.0, [4.0, 3.0, 2.0, 1.0])
   check_edges(first_letters(session.frame), 0.0, [0.4, 0.7, 0.9, 1.0])
 }
@@ -55,7 +55,7 @@ test "a letter with no weight is written as soon as its even share allows" {
   expect session.hold(input, 9) == repeated("d", 8) + ["db"]
 }
 
-test "a change applies only to the boxes that open afterward, and asks for no weights" {
+test "a new even share applies only to the boxes that open afterward, and asks for no weights" {
   var session = new_session(0.2)
   (first, requests) = (session.frame, session.asked.size)
   session.writer.options.even_share = 1.0
@@ -80,12 +80,7 @@ test "an ending has its even share like any letter" {
   expect session.frame.finished == [Message { text: "", ending: "." }] and session.frame.text == "a"
 }
 
-test "an even share is from 0 to 1" {
-  expect EvenShare.of(each(0.0, 1.0)) is not none
-  expect EvenShare.of(each(-0.01, 1.01, F64.nan())) is none
-}
-
-test "at 0, a step ends and shows every letter, even if one has all the weight" {
+test "at an even share of 0, a step ends and shows every letter, even if one has all the weight" {
   frame = new_session(each(0.0, 1e-300, 1e-9), [1.0, 0.0, 0.0, 0.0]).frame
   check_edges(first_letters(frame), 0.0, [0.99925, 0.9995, 0.99975, 1.0])
   expect frame.boxes.all(box => box.top < box.bottom)
@@ -101,7 +96,7 @@ fn coarsely(input: Input) -> Input {
   }
 }
 
-test "at 0, letters with no weight can be written and backed out of, even by an axis alone" {
+test "at an even share of 0, either device can write letters with no weight, and back out of them" {
   weights: List<F64> = each([4.0, 0.0, 3.0, 0.0], [0.0, 0.0, 1.0, 0.0], [1.0, 0.0, 0.0, 0.0])
   (goal, device) = (each("bd", "db"), each(Device.all))
   var session = new_session(0.0, weights)
@@ -122,8 +117,8 @@ test "at 0, letters with no weight can be written and backed out of, even by an 
   expect session.frame.text == "" and session.frame.boxes[0].left == 0.5
 }
 
-// The hashes were recorded before there was such an option.
-test "if the even share is left alone, every frame is the same to the last bit" {
+// The hashes are of frames that this package gave, so they catch any change to where a box lies.
+test "with the default options, every frame matches its recording to the last bit" {
   (count, recorded) =
     each((2, u64(0xc92fb161b846156a)), (4, u64(0x1cabb781e3fda97e)), (27, u64(0xfc51d2c9a89acf44)))
   var writer = Writer(List.filled_by(count, index => "<{index}>"))

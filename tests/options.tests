@@ -1,5 +1,8 @@
-// Each option does what README.md says, across its whole range.
-import steering { Frame, Input, Options, Writer }
+// Each option has the default and the range that README.md gives, and is followed across that
+// range. turn_wait.tests and even_share.tests show what those two options do.
+import steering {
+  EvenShare, Frame, Input, LongestStep, OpenHeight, Options, RestRadius, Speed, TurnWait, Writer,
+}
 import ./helpers { Session, even }
 
 fn new_session(options: Options) -> Session {
@@ -31,6 +34,36 @@ test "the defaults are those in the README" {
     turn_wait: 400ms,
     even_share: 0.05,
   }
+}
+
+test "a speed is from 0 to 20" {
+  expect Speed.of(each(0.0, 20.0)) is not none
+  expect Speed.of(each(-0.01, 20.01, F64.nan())) is none
+}
+
+test "a rest radius is from 0 to 0.25" {
+  expect RestRadius.of(each(0.0, 0.25)) is not none
+  expect RestRadius.of(each(-0.01, 0.26, F64.nan())) is none
+}
+
+test "an open height is from 0.001 to 1" {
+  expect OpenHeight.of(each(0.001, 1.0)) is not none
+  expect OpenHeight.of(each(0.0009, 1.01, F64.nan())) is none
+}
+
+test "a longest step is more than 0, and at most 500ms" {
+  expect LongestStep.of(each(1us, 500ms)) is not none
+  expect LongestStep.of(each(0s, 501ms)) is none
+}
+
+test "a turn wait is from 0 to 2s" {
+  expect TurnWait.of(each(0s, 2s)) is not none
+  expect TurnWait.of(each(-1us, 2s + 1us)) is none
+}
+
+test "an even share is from 0 to 1" {
+  expect EvenShare.of(each(0.0, 1.0)) is not none
+  expect EvenShare.of(each(-0.01, 1.01, F64.nan())) is none
 }
 
 test "the speed is the number of doublings in a second, however slow" {

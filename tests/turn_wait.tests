@@ -1,5 +1,5 @@
 // An axis can't jump, so it crosses a turning stretch whenever it stops or starts again.
-import steering { Frame, Input, Options, TurnWait, Writer }
+import steering { Frame, Input, Options, Writer }
 import ./helpers { Session, even }
 
 fn after_writing_bana(options: Options = Options {}) -> Session {
@@ -28,7 +28,7 @@ test "going to the stop, or coming back from it, moves nothing and keeps the tex
   expect frames.all(frame => frame == before)
 }
 
-test "with no turn wait, the same sweeps take a letter away" {
+test "with no turn wait, going to the stop or coming back from it takes a letter away" {
   var session = after_writing_bana(Options { turn_wait: 0s })
   for input in each(to_the_stop, from_the_stop) { session.step(input, 20ms) }
   expect session.frame.text == "ban"
@@ -194,7 +194,7 @@ test "an absence keeps the stay if the axis is back within 1.5s" {
   session.expect_doublings(-0.2, backing_out)
 }
 
-test "a longer absence starts the stay again" {
+test "an absence of more than 1.5s starts the stay again" {
   var session = already_backing_out()
   session.expect_still(:absent, 14)
   session.expect_still(:absent, 1, each(1us, 100ms))
@@ -254,7 +254,7 @@ test "steps that fail aren't an absence" {
   session.expect_doublings(-0.2, backing_out)
 }
 
-test "nor is an absent step whose weights are refused" {
+test "an absent step whose weights are refused doesn't start an absence" {
   var session = already_backing_out()
   session.writer.options.open_height = 0.01
   expect session.writer.step(:absent, session.now + 1s, _ => []) fails :wrong_weight_count(2, 0)
@@ -355,9 +355,4 @@ test "a wait that's lengthened holds an axis that was already steering" {
   session.writer.options.turn_wait = 2s
   session.expect_still(backing_out, 15)
   session.expect_doublings(-0.2, backing_out)
-}
-
-test "a turn wait is from 0 to 2s" {
-  expect TurnWait.of(each(0s, 2s)) is not none
-  expect TurnWait.of(each(-1us, 2s + 1us)) is none
 }

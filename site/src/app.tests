@@ -46,7 +46,7 @@ test "the even share's slider covers the whole range, and says when it applies" 
   expect tab.has_text(css("p"), "The slider applies to boxes that open afterward.")
 }
 
-test "moving that slider leaves the boxes that are open as they were" with test_tabs {
+test "moving the even share's slider leaves the open boxes as they were" with test_tabs {
   tab = open_tab("/")
   wait(100ms)
   (labels, tiles) = (tab.texts(css("text")), tab.count(css("rect")))
