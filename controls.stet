@@ -121,39 +121,3 @@ fn axis_heading(down: F64) -> Heading {
     down: (from.sideways + (to.sideways - from.sideways) * progress).copysign(down),
   }
 }
-
-// The parts of an axis that slide and back out. They lie between going in and stopping, so an axis
-// has to cross one whenever it stops or starts again.
-type Stretch = upper | lower
-
-// These are `axis_path` from a distance of 0.4 to 0.9. They're given as positions, since a distance
-// is rounded, which would put 0.95 inside a stretch.
-fn Input.stretch(self) -> Stretch? {
-  match self {
-    :axis(position) if 0.05 < position < 0.3 => :upper
-    :axis(position) if 0.7 < position < 0.95 => :lower
-    :axis(_) | :pointer(_, _) | :absent => none
-  }
-}
-
-// The turning stretch that the axis is in, if any, and how long it has been there.
-pub type Stay { stretch: Stretch?, pub readonly time: Duration } where time >= 0s
-
-pub const no_stay = Stay { stretch: none, time: 0s }
-
-internal fn Stay.after(self, input: Input, elapsed: Duration) -> Stay {
-  require elapsed >= 0s
-
-  // A tracker may drop frames.
-  if input is :absent { return self }
-
-  stretch = input.stretch() else return no_stay
-  Stay { stretch, time: if @stretch == stretch { @time + elapsed } else { elapsed } }
-}
-
-// How much of the stay's latest step, which took `elapsed`, is left to steer by after the wait.
-internal fn Stay.time_past(self, wait: Duration, elapsed: Duration) -> Duration {
-  require elapsed >= 0s
-
-  if @stretch is none { elapsed } else { (@time - wait).clamp(0s, elapsed) }
-}

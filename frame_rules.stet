@@ -1,4 +1,4 @@
-// The words in which `Writer.step` states its claims about a frame, the turn wait and finishing.
+// The words in which `Writer.step` states its claims about a frame and about finishing.
 part of steering
 
 // Rule 1: the boxes inside a box fill it exactly, in the alphabet's order.
@@ -121,25 +121,6 @@ spec fn is_anchored_along(
 spec fn shows(box: LetterBox, extent: Extent) -> Bool {
   box.top == fraction(extent.top, view_height)
     and box.bottom == fraction(extent.bottom, view_height)
-}
-
-// Whether the input is an axis that's between going in and stopping.
-spec fn is_turning(input: Input) -> Bool {
-  input is :axis(position) and 0.05 < position < 0.95 and not (0.3 <= position <= 0.7)
-}
-
-// Rule 7: a stay is no longer than the steps that have been turning since the last that wasn't.
-spec fn is_stay_after(before: Stay, after: Stay, input: Input, elapsed: Duration) -> Bool {
-  if input is :absent { return after == before }
-  if is_turning(input) { after.time <= before.time + elapsed } else { after.time == 0s }
-}
-
-// Rule 7: whether this step has a position, follows absent ones, and comes more than 1.5s after
-// the step before those.
-spec fn Writer.is_back_from_a_long_absence(self, input: Input, now: Duration) -> Bool {
-  input is not :absent
-    and @absent_since is some(since)
-    and now.micros() - since.micros() > 1_500_000
 }
 
 // Whether a box covers the view from top to bottom, and is at least twice as tall.

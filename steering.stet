@@ -8,7 +8,7 @@ pub module
 
 part frame_rules, frame_lemmas
 
-import ./controls { Stay, is_heading_in, may_go_in, no_stay, tie_slack }
+import ./controls { is_heading_in, may_go_in, tie_slack }
 import ./layout/backing_out {
   follow, is_reached, keeps_what_is_still_written, part_after, still_written,
 }
@@ -24,6 +24,7 @@ import ./layout/tiling { inner_boxes_are_tiled, is_tiled }
 import ./layout/trail { Level, Start, Trail }
 import ./layout/viewport { fraction, is_under_crosshair }
 import ./layout/written { written_of }
+import ./timing { Timing, before_any_step }
 
 pub type Input = controls.Input
 pub type Message = messages.Message
@@ -123,11 +124,7 @@ StepError is Shown {
 pub type Writer {
   pub options: Options,  // These can be changed between steps.
   trail: Trail,
-  last_time: Duration?,
-  stay: Stay,
-
-  // While the input is absent, the time of the last step before it went.
-  absent_since: Duration? = none,
+  timing: Timing = before_any_step,
 
   // The path where the last step's move left it, before any messages were taken from its start.
   whole_path: ProofOnly<List<Level>> = proof_only([]),
@@ -137,7 +134,7 @@ pub type Writer {
 pub fn Writer.new(letters: [Text], options: Options = Options {}) -> Writer fails AlphabetError {
   claim if succeeds { result.starts_with(letters, []) }
 
-  Writer { options, trail: Trail(checked_alphabet(letters)), last_time: none, stay: no_stay }
+  Writer { options, trail: Trail(checked_alphabet(letters)) }
 }
 
 // Makes a writer whose messages are finished by steering into one of `endings`, which are some of
@@ -158,7 +155,7 @@ pub fn Writer.with_endings(
   for edit letter in alphabet { letter.is_ending = all_endings.has(letter.text) }
   if alphabet.all(letter => letter.is_ending) { fail EndingsError.only_endings }
 
-  Writer { options, trail: Trail(alphabet), last_time: none, stay: no_stay }
+  Writer { options, trail: Trail(alphabet) }
 }
 
 spec fn Writer.starts_with(self, letters: [Text], endings: [Text]) -> Bool {
@@ -203,27 +200,14 @@ pub fn Writer.step<E>(
   claim if fails { identical(self, old self) }
   claim identical(@options, old @options) and @trail.letters == old @trail.letters
 
-  // The next step counts its time from this one, even if this one moved nothing.
-  claim if succeeds { @last_time == now }
-  claim if succeeds {
-    is_stay_after(old @stay, @stay, input, (old self).elapsed(now))
-  }
-
-  // An absence counts from the step before it, however many it has, and a long one ends the stay.
-  claim if succeeds {
-    @absent_since == if input is :absent { old @absent_since else old @last_time } else { none }
-  }
-
-  claim if succeeds and (old self).is_back_from_a_long_absence(input, now) {
-    @stay.time <= (old self).elapsed(now)
-  }
+  claim if succeeds { @timing == (old self).timing_after(input, now) }
 
   claim if succeeds { fill_their_parents(result.boxes, @trail.letters) }
   claim if succeeds { are_written_under_the_crosshair(result.boxes) }
   claim if succeeds { are_written_along(result.boxes, @trail.path) }
   claim if succeeds { result.text == spelled(@trail.path, @trail.letters) }
   claim if succeeds {
-    spec moved = (old self).start_after((old self).movement(input, now)).outermost
+    spec moved = (old self).start_after(@movement(input, @timing)).outermost
     spec root_depth = @whole_path.size - @trail.path.size
     loses_only_what_was_left(old @trail.path, @whole_path, moved)
       and are_placed_along(result.boxes, root_depth, @whole_path, moved)
@@ -238,13 +222,13 @@ pub fn Writer.step<E>(
   // Nothing is delivered to someone who's waiting, sliding, backing out or stopped.
   claim if succeeds and not result.finished.is_empty() { is_heading_in(input, tie_slack) }
   claim if succeeds and not result.finished.is_empty() {
-    may_go_in(input) and (old self).steering_time(input, now) > 0s
+    may_go_in(input) and @timing.steering_time > 0s
   }
 
   // The endings that are finished are those that fill the view, if it headed in and the boxes grew.
   claim if succeeds { result.finished.is_empty() or is_filling(result.boxes[0]) }
   claim if succeeds {
-    if not (old self).movement(input, now).makes_boxes_grow {
+    if not @movement(input, @timing).makes_boxes_grow {
       result.finished.is_empty()
     } else if input.heads_in() {
       no_ending_fills_the_view(result.boxes, @trail.path, @trail.letters)
@@ -252,7 +236,8 @@ pub fn Writer.step<E>(
   }
 
   if not input.is_finite() { fail StepError.input_not_finite }
-  movement = @movement(input, now)
+  timing = @timing_after(input, now)
+  movement = @movement(input, timing)
   Start { outermost, text, known } = @start_after(movement)
   open_height = in_units(@options.open_height)
   even_share = in_billionths(@options.even_share)
@@ -267,9 +252,7 @@ pub fn Writer.step<E>(
   @trail.settle(laid_out)
   proof frame_keeps_the_rules(boxes, placed, anchor, @trail.path, @trail.letters)
   @whole_path = proof_only(@trail.path)
-  @stay = @stay_after(input, now)
-  @absent_since = if input is :absent { @absent_since else @last_time } else { none }
-  @last_time = now
+  @timing = timing
   if input.heads_in() and movement.makes_boxes_grow and @trail.is_in_an_ending() {
     frame = finish(edit @trail, boxes)
     proof new_root_keeps_the_places(
@@ -316,56 +299,21 @@ fn LetterBox.with_root_at(self, root_depth: Int) -> LetterBox {
 
 internal spec fn Writer.letter_count(self) -> Int { @trail.letters.size }
 
-// How this step's steering moves the boxes.
-fn Writer.movement(self, input: Input, now: Duration) -> Motion {
-  claim if result.makes_boxes_grow { may_go_in(input) and @steering_time(input, now) > 0s }
+fn Writer.timing_after(self, input: Input, now: Duration) -> Timing {
+  @timing.after(input, now, @options.longest_step, @options.turn_wait)
+}
 
-  doublings = @options.speed * @steering_time(input, now).float_seconds()
+// How a step with this input and timing moves the boxes.
+fn Writer.movement(self, input: Input, timing: Timing) -> Motion {
+  claim if result.makes_boxes_grow { may_go_in(input) and timing.steering_time > 0s }
+
+  doublings = @options.speed * timing.steering_time.float_seconds()
   Motion(input.heading(@options.rest_radius), doublings)
 }
 
 // Where to start laying out, once they've moved.
 fn Writer.start_after(self, movement: Motion) -> Start {
   @trail.start_at(movement.apply(@trail.anchor.span))
-}
-
-// The time that a step counts.
-fn Writer.elapsed(self, now: Duration) -> Duration {
-  claim 0s <= result <= @options.longest_step
-  claim result <= if @last_time is some(last) and last < now { now - last } else { 0s }
-
-  (now - (@last_time else now)).clamp(0s, @options.longest_step)
-}
-
-// The part of that time for which it moves the boxes.
-fn Writer.steering_time(self, input: Input, now: Duration) -> Duration {
-  // Time that was spent waiting is never made up.
-  claim 0s <= result <= @elapsed(now)
-
-  // The wait holds an axis that's crossing, and no other input. One that's absent heads nowhere.
-  claim if is_turning(input) and @stay.time + @elapsed(now) <= @options.turn_wait { result == 0s }
-  claim if is_turning(input)
-      and @is_back_from_a_long_absence(input, now)
-      and @elapsed(now) <= @options.turn_wait {
-    result == 0s
-  }
-
-  claim if input is not :absent and (not is_turning(input) or @options.turn_wait == 0s) {
-    result == @elapsed(now)
-  }
-
-  @stay_after(input, now).time_past(@options.turn_wait, @elapsed(now))
-}
-
-// A tracker may drop frames for this long. After that, the writer has probably looked away, and has
-// to cross a turning stretch to come back.
-const longest_dropout = 1.5s
-
-fn Writer.stay_after(self, input: Input, now: Duration) -> Stay {
-  starts_again =
-    input is not :absent and @absent_since is some(since) and now - since > longest_dropout
-  stay = if starts_again { no_stay } else { @stay }
-  stay.after(input, @elapsed(now))
 }
 
 fn in_units(height: OpenHeight) -> Int {
