@@ -1,4 +1,7 @@
-// Turns what the writer is doing with a pointer or an axis into a direction to go in.
+// Turns what the writer is doing with a pointer or an axis into a direction to steer in.
+//
+// An input "heads in" when it points more into the boxes than along them. That's one of the two
+// things that it takes to finish a message, and the other is that the step makes the boxes grow.
 
 // Positions are fractions of the view, or of the axis. One outside 0 to 1 counts as the nearest
 // edge, since a pointer may well overshoot.
@@ -23,7 +26,15 @@ internal fn Input.is_finite(self) -> Bool {
 
 internal fn Input.heading(self, rest_radius: F64) -> Heading {
   require @is_finite(), rest_radius >= 0.0
-  claim if result.forward > 0.0 { may_go_in(self) }
+
+  // Any other input only slides, backs out or stops.
+  claim if result.forward > 0.0 {
+    match self {
+      :pointer(x, _) => x > 0.5
+      :axis(position) => 0.225 < position < 0.775
+      :absent => false
+    }
+  }
 
   match self {
     :pointer(x, y) => pointer_heading(from_middle(x), from_middle(y), 2.0 * rest_radius)
@@ -32,20 +43,11 @@ internal fn Input.heading(self, rest_radius: F64) -> Heading {
   }
 }
 
-// Any other input only slides, backs out or stops.
-pub spec fn may_go_in(input: Input) -> Bool {
-  match input {
-    :pointer(x, _) => x > 0.5
-    :axis(position) => 0.225 < position < 0.775
-    :absent => false
-  }
-}
-
-// Whether the input may finish a message. Some others make the boxes grow too, but mostly slide.
+// Some inputs that don't head in make the boxes grow too, but they mostly slide.
 internal fn Input.heads_in(self) -> Bool {
   require @is_finite()
-  claim if is_heading_in(self, -tie_slack) { result }
-  claim if result { is_heading_in(self, tie_slack) }
+  claim if heads_in_within(self, -tie_slack) { result }
+  claim if result { heads_in_within(self, tie_slack) }
 
   match self {
     :pointer(x, y) => is_between_the_diagonals(x.clamp(0.0, 1.0), y.clamp(0.0, 1.0))
@@ -59,7 +61,7 @@ fn is_between_the_diagonals(x: F64, y: F64) -> Bool { y <= x and x + y >= 1.0 }
 
 // Whether a pointer is at least as far right of the crosshair as it's above or below it, give or
 // take `slack`, or an axis is between the turning stretches.
-pub spec fn is_heading_in(input: Input, slack: F64) -> Bool {
+pub spec fn heads_in_within(input: Input, slack: F64) -> Bool {
   match input {
     :pointer(x, y) => x.clamp(0.0, 1.0) - 0.5 + slack >= (y.clamp(0.0, 1.0) - 0.5).abs()
     :axis(position) => 0.3 <= position <= 0.7

@@ -8,7 +8,7 @@ pub module
 
 part frame_rules, frame_lemmas
 
-import ./controls { is_heading_in, may_go_in, tie_slack }
+import ./controls { heads_in_within, tie_slack }
 import ./layout/backing_out {
   follow, is_reached, keeps_what_is_still_written, part_after, still_written,
 }
@@ -220,9 +220,10 @@ pub fn Writer.step<E>(
   }
 
   // Nothing is delivered to someone who's waiting, sliding, backing out or stopped.
-  claim if succeeds and not result.finished.is_empty() { is_heading_in(input, tie_slack) }
   claim if succeeds and not result.finished.is_empty() {
-    may_go_in(input) and @timing.steering_time > 0s
+    heads_in_within(input, tie_slack)
+      and @timing.steering_time > 0s
+      and if input is :pointer(x, _) { x > 0.5 }  // The crosshair itself counts as a tie.
   }
 
   // The endings that are finished are those that fill the view, if it headed in and the boxes grew.
@@ -305,7 +306,9 @@ fn Writer.timing_after(self, input: Input, now: Duration) -> Timing {
 
 // How a step with this input and timing moves the boxes.
 fn Writer.movement(self, input: Input, timing: Timing) -> Motion {
-  claim if result.makes_boxes_grow { may_go_in(input) and timing.steering_time > 0s }
+  claim if result.makes_boxes_grow {
+    timing.steering_time > 0s and if input is :pointer(x, _) { x > 0.5 }
+  }
 
   doublings = @options.speed * timing.steering_time.float_seconds()
   Motion(input.heading(@options.rest_radius), doublings)

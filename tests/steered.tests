@@ -6,9 +6,10 @@ pub data Move { scale: F64, shift: F64 }
 
 pub fn Move.of(self, edge: F64) -> F64 { edge * @scale + @shift }
 
-// Whether the boxes grow around a place that's in view, so that nothing slides in from above or
-// below.
-pub fn Move.heads_in(self) -> Bool { @scale > 1.0 and @of(0.0) < 1e-12 and @of(1.0) > 1.0 - 1e-12 }
+// Such a move slides nothing in from above or below the view.
+pub fn Move.grows_around_a_place_in_view(self) -> Bool {
+  @scale > 1.0 and @of(0.0) < 1e-12 and @of(1.0) > 1.0 - 1e-12
+}
 
 // A step that was taken, how long after the last it came, and the time that it counted for.
 pub data Step { input: Input, gap: Duration, time: Duration }

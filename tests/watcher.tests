@@ -152,8 +152,9 @@ fn Watcher.check_finishing(self, boxes: [Named], input: Input, finished: [Messag
     expect index == 0 or box.top > 0.0 or box.bottom < 1.0 or box.left > 0.0
   }
 
-  options = @writer.options
-  if steered(input, options.rest_radius, doublings_in_last(@steps, options)).heads_in() {
+  // These are the moves of the steps that head in and make the boxes grow.
+  move = steered(input, @writer.options.rest_radius, doublings_in_last(@steps, @writer.options))
+  if move.grows_around_a_place_in_view() {
     expect finished == @split_messages(boxes[0].text).0
   } else {
     expect finished.is_empty()
