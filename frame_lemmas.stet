@@ -131,12 +131,6 @@ proof fn frame_is_placed(
   claim are_placed_along(boxes, 0, path, outermost)
 }
 
-spec fn shows_the_path(boxes: [LetterBox], path: [Level], letters: [Letter]) -> Bool {
-  fill_their_parents(boxes, letters)
-    and are_written_under_the_crosshair(boxes)
-    and are_written_along(boxes, path)
-}
-
 proof fn new_root_keeps_the_rules(
   boxes: [LetterBox],
   before: [LetterBox],

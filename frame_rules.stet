@@ -1,6 +1,13 @@
 // The words in which `Writer.step` states its claims about a frame and about finishing.
 part of steering
 
+// What holds of the boxes of every frame, if `path` leads to the innermost one that's written.
+spec fn shows_the_path(boxes: [LetterBox], path: [Level], letters: [Letter]) -> Bool {
+  fill_their_parents(boxes, letters)
+    and are_written_under_the_crosshair(boxes)
+    and are_written_along(boxes, path)
+}
+
 // Rule 1: the boxes inside a box fill it exactly, in the alphabet's order.
 //
 // A first child begins where its parent does, and each box ends where the next one that's outside
@@ -82,6 +89,19 @@ spec fn are_written_along(boxes: [LetterBox], path: [Level]) -> Bool {
     }
 }
 
+// What holds from one step to the next. `moved` is a box on `old_path`, where the step has put it.
+spec fn Writer.follows_the_move(
+  self,
+  boxes: [LetterBox],
+  old_path: [Level],
+  moved: Placed,
+) -> Bool {
+  spec root_depth = @whole_path.size - @trail.path.size
+  loses_only_what_was_left(old_path, @whole_path, moved)
+    and are_placed_along(boxes, root_depth, @whole_path, moved)
+    and is_anchored_along(@trail.anchor, root_depth, @whole_path, moved)
+}
+
 // Rule 3: backing out of a box removes its letter, and no other.
 //
 // `outermost` is a box on the old path, where the step has moved it to. The letters that lead to it
@@ -121,6 +141,29 @@ spec fn is_anchored_along(
 spec fn shows(box: LetterBox, extent: Extent) -> Bool {
   box.top == fraction(extent.top, view_height)
     and box.bottom == fraction(extent.bottom, view_height)
+}
+
+// Rule 9: nothing is delivered to someone who's waiting, sliding, backing out or stopped.
+spec fn may_finish(input: Input, steering_time: Duration) -> Bool {
+  heads_in_within(input, tie_slack)
+    and steering_time > 0s
+    and if input is :pointer(x, _) { x > 0.5 }  // The crosshair itself counts as a tie.
+}
+
+// The endings that are finished are those that fill the view, if the step headed in and made the
+// boxes grow.
+spec fn finishes_what_fills_the_view(
+  frame: Frame,
+  trail: Trail,
+  input: Input,
+  move: Motion,
+) -> Bool {
+  require input.is_finite(), frame.boxes.size > 0
+
+  (frame.finished.is_empty() or move.makes_boxes_grow and is_filling(frame.boxes[0]))
+    and if move.makes_boxes_grow and input.heads_in() {
+      no_ending_fills_the_view(frame.boxes, trail.path, trail.letters)
+    }
 }
 
 // Whether a box covers the view from top to bottom, and is at least twice as tall.

@@ -200,46 +200,73 @@ pub fn Writer.step<E>(
   claim if fails { identical(self, old self) }
   claim identical(@options, old @options) and @trail.letters == old @trail.letters
 
+  // Timing, whose rules are the claims of `Timing.after`.
   claim if succeeds { @timing == (old self).timing_after(input, now) }
 
-  claim if succeeds { fill_their_parents(result.boxes, @trail.letters) }
-  claim if succeeds { are_written_under_the_crosshair(result.boxes) }
-  claim if succeeds { are_written_along(result.boxes, @trail.path) }
+  // The frame.
+  claim if succeeds { shows_the_path(result.boxes, @trail.path, @trail.letters) }
   claim if succeeds { result.text == spelled(@trail.path, @trail.letters) }
   claim if succeeds {
     spec moved = (old self).start_after(@movement(input, @timing)).outermost
-    spec root_depth = @whole_path.size - @trail.path.size
-    loses_only_what_was_left(old @trail.path, @whole_path, moved)
-      and are_placed_along(result.boxes, root_depth, @whole_path, moved)
-      and is_anchored_along(@trail.anchor, root_depth, @whole_path, moved)
+    @follows_the_move(result.boxes, old @trail.path, moved)
   }
 
-  // Each letter is either in one message or still in the text, and they keep their order.
+  // Finishing.
   claim if succeeds {
     is_split_into(@whole_path, result.finished, @trail.path, @trail.letters)
   }
 
-  // Nothing is delivered to someone who's waiting, sliding, backing out or stopped.
-  claim if succeeds and not result.finished.is_empty() {
-    heads_in_within(input, tie_slack)
-      and @timing.steering_time > 0s
-      and if input is :pointer(x, _) { x > 0.5 }  // The crosshair itself counts as a tie.
-  }
-
-  // The endings that are finished are those that fill the view, if it headed in and the boxes grew.
-  claim if succeeds { result.finished.is_empty() or is_filling(result.boxes[0]) }
+  claim if succeeds and not result.finished.is_empty() { may_finish(input, @timing.steering_time) }
   claim if succeeds {
-    if not @movement(input, @timing).makes_boxes_grow {
-      result.finished.is_empty()
-    } else if input.heads_in() {
-      no_ending_fills_the_view(result.boxes, @trail.path, @trail.letters)
-    }
+    finishes_what_fills_the_view(result, @trail, input, @movement(input, @timing))
   }
 
   if not input.is_finite() { fail StepError.input_not_finite }
   timing = @timing_after(input, now)
   movement = @movement(input, timing)
-  Start { outermost, text, known } = @start_after(movement)
+  start = @start_after(movement)
+  spec moved = start.outermost
+  boxes = @lay_out(start, weights_after)
+  @timing = timing
+
+  if input.heads_in() and movement.makes_boxes_grow and @trail.is_in_an_ending() {
+    frame = finish(edit @trail, boxes)
+    spec root_depth = @whole_path.size - @trail.path.size
+    proof new_root_keeps_the_places(frame.boxes, boxes, root_depth, @whole_path, moved)
+    return frame
+  }
+
+  Frame { text: written_text(@trail.text, boxes), boxes }
+}
+
+// Lays out the boxes from `start`, moves the trail there, and returns the boxes that are in view.
+// This is the last part of a step that can fail.
+fn Writer.lay_out<E>(
+  edit self,
+  take start: Start,
+  weights_after: fn(Str) -> List<F64> fails E,
+) -> List<LetterBox> fails StepError | E {
+  proved require @trail.can_start_from(start)
+  claim if fails { identical(self, old self) }
+  claim identical(@options, old @options) and @timing == old @timing
+  claim @trail.letters == old @trail.letters
+  claim if succeeds { shows_the_path(result, @trail.path, @trail.letters) }
+  claim if succeeds {
+    is_spelled_after(@trail.anchor.depth, result, @trail.path, @trail.letters)
+  }
+
+  claim if succeeds {
+    @whole_path == @trail.path and @follows_the_move(result, old @trail.path, old start.outermost)
+  }
+
+  // The first box is the anchor, and no other fills the view.
+  claim if succeeds {
+    describes(result[0], @trail.anchor, @trail.letters)
+      and (is_filling(result[0]) or result[0].depth == 0)
+      and every i in 1..result.size { not is_filling(result[i]) }
+  }
+
+  Start { outermost, text, known } = take start
   open_height = in_units(@options.open_height)
   even_share = in_billionths(@options.even_share)
   laid_out = scene.lay_out(outermost, text, known, @trail.letters, open_height, before => {
@@ -253,20 +280,7 @@ pub fn Writer.step<E>(
   @trail.settle(laid_out)
   proof frame_keeps_the_rules(boxes, placed, anchor, @trail.path, @trail.letters)
   @whole_path = proof_only(@trail.path)
-  @timing = timing
-  if input.heads_in() and movement.makes_boxes_grow and @trail.is_in_an_ending() {
-    frame = finish(edit @trail, boxes)
-    proof new_root_keeps_the_places(
-      frame.boxes,
-      boxes,
-      @whole_path.size - @trail.path.size,
-      @whole_path,
-      placed[0],
-    )
-    return frame
-  }
-
-  Frame { text: written_text(@trail.text, boxes), boxes }
+  boxes
 }
 
 // Finishes the messages whose endings fill the view, and shows `in_view` from the new root.

@@ -48,7 +48,8 @@ pub spec fn has_no_ending(path: [Level], letters: [Letter]) -> Bool {
   every level in path { not is_ending(level, letters) }
 }
 
-// Whether `whole` is these messages, up to and including the last one's ending, and then `rest`.
+// Rule 8: whether `whole` is these messages, up to and including the last one's ending, and then
+// `rest`. So each letter is either in one message or still in the text, and they keep their order.
 pub spec fn is_split_into(
   whole: [Level],
   messages: [Message],

@@ -70,18 +70,11 @@ pub fn Trail.new(letters: [Letter]) -> Trail {
 // Where to start laying out if the anchor moves to `span`. This changes nothing, since the layout
 // may yet fail.
 pub fn Trail.start_at(self, take span: Span) -> Start {
-  // The view never shows anything but boxes.
-  claim is_covered_by(result.outermost.span)
-  claim result.outermost.depth <= @anchor.depth and is_on(result.outermost, @path, @letters)
-  claim result.known.is_sound(@letters.size) and result.known.next_id == @openings.next_id
+  claim @can_start_from(result)
 
   // It's a box that has the anchor at `span`, held back only if the root's edge would show.
   spec moved = back_out(@levels, @leading_run, old span)
   claim result.outermost.depth == moved.0 and result.outermost.span == held_in_view(moved.1)
-  claim result.outermost.depth == 0 or fills_view(result.outermost.span.extent())
-
-  // Every written box from there inward keeps its shares, however long the text is.
-  claim are_kept_in(@path[result.outermost.depth..], result.known.by_place)
 
   (depth, outer) = back_out(@levels, @leading_run, span)
   var outermost = Placed { ..@anchor, span: held_in_view(outer), depth }
@@ -108,6 +101,18 @@ pub fn Trail.start_at(self, take span: Span) -> Start {
 
   text: Text = @text[..outermost.text_size]
   Start { outermost, text, known }
+}
+
+// Whether a layout can begin here. Its first box is on the path and covers the view, so that the
+// view shows nothing but boxes. Every written box from there inward keeps its shares.
+pub spec fn Trail.can_start_from(self, start: Start) -> Bool {
+  is_covered_by(start.outermost.span)
+    and (start.outermost.depth == 0 or fills_view(start.outermost.span.extent()))
+    and start.outermost.depth <= @anchor.depth
+    and is_on(start.outermost, @path, @letters)
+    and start.known.is_sound(@letters.size)
+    and start.known.next_id == @openings.next_id
+    and are_kept_in(@path[start.outermost.depth..], start.known.by_place)
 }
 
 // Makes a scene that was laid out from `start_at` the current one.
