@@ -9,21 +9,22 @@ pub module
 part frame_rules, frame_lemmas
 
 import ./controls { heads_in_within, tie_slack }
-import ./layout/backing_out {
-  follow, is_reached, keeps_what_is_still_written, part_after, still_written,
-}
 import ./layout/letter { Letter }
+import ./layout/level { Level }
 import ./layout/messages { has_no_ending, is_split_into }
 import ./layout/motion { Motion }
-import ./layout/new_root
-import ./layout/path { ends_path, spelled }
 import ./layout/scene { Placed, Scene }
 import ./layout/shares { Billionths, Shares, is_weight, whole_box }
 import ./layout/span { Extent, view_height }
-import ./layout/tiling { inner_boxes_are_tiled, is_tiled }
-import ./layout/trail { Level, Start, Trail }
+import ./layout/specs/backing_out {
+  follow, is_reached, keeps_what_is_still_written, part_after, still_written,
+}
+import ./layout/specs/new_root
+import ./layout/specs/path { ends_path, spelled }
+import ./layout/specs/tiling { inner_boxes_are_tiled, is_tiled }
+import ./layout/specs/written { written_of }
+import ./layout/trail { Start, Trail }
 import ./layout/viewport { fraction, is_under_crosshair }
-import ./layout/written { written_of }
 import ./timing { Timing, before_any_step }
 
 pub type Input = controls.Input

@@ -1,7 +1,7 @@
 // The messages that a path spells, which are the stretches of it between endings.
 import ./letter { Letter }
-import ./path { is_ending, last_message }
-import ./trail { Level }
+import ./level { Level }
+import ./specs/path { is_ending, last_message }
 
 pub data Message {
   text: Text,    // This leaves out the ending, and may be empty.

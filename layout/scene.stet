@@ -2,12 +2,12 @@
 import ./letter { Letter }
 import ./shares { Shares }
 import ./span { Span, cuts_are_in_order, view_height }
-import ./tiling {
+import ./specs/tiling {
   are_filling_first, filling_goes_on, is_partly_tiled, is_tiled, tiling_ends, tiling_goes_on,
   tiling_starts,
 }
+import ./specs/written { are_opened_by, is_partway_in, is_way_in, way_goes_on, written_of }
 import ./viewport { is_covered_by, is_under_crosshair, is_visible }
-import ./written { are_opened_by, is_partway_in, is_way_in, way_goes_on, written_of }
 
 // Names a box by its parent's id and its own letter, which is cheaper than naming it by its text.
 pub type Place = root | inside(parent_id: Int, letter: Int)

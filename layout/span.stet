@@ -3,7 +3,7 @@
 // Edges are whole numbers of any size, so nothing here overflows, and neighbors meet exactly. They
 // usually fit in a word or two. But while the view stays on the line between two boxes, as it does
 // in "baaaaa…", the box that holds them both keeps growing, and would outgrow any fixed width.
-part span_lemmas
+part specs/span_lemmas
 
 import big { Integer }
 import ./shares { Shares, whole_box }

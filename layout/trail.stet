@@ -3,31 +3,23 @@
 // Only one box has coordinates: the anchor, which is the innermost box that fills the view, or else
 // the root. Going in hands that job to a child, and backing out hands it to a parent, so the
 // coordinates stay small however long the text grows.
-import ./backing_out { follow, is_reached, way_is_followed }
 import ./letter { Letter }
+import ./level { Level }
 import ./messages { Message, has_no_ending, is_split_into, messages_along }
-import ./new_root {
+import ./scene { Opening, Openings, Place, Placed, Scene, spell }
+import ./span { Span, view_height }
+import ./specs/backing_out { follow, is_reached, way_is_followed }
+import ./specs/new_root {
   from_new_root, goes_on_from, ids_are_not_negative, inner_texts_are_longer,
   message_is_shorter_after_an_ending, rest_is_linked, text_starts_afresh,
 }
-import ./path {
+import ./specs/path {
   are_kept_in, ends_path, is_linked, is_on, levels_along, one_more_letter, path_goes_on,
   places_differ, spelled, text_begins_with_its_start, way_passes_the_anchor,
 }
-import ./scene { Opening, Openings, Place, Placed, Scene, spell }
-import ./span { Span, view_height }
-import ./tiling { are_filling_first }
+import ./specs/tiling { are_filling_first }
+import ./specs/written { is_way_in, written_of }
 import ./viewport { Side, fills_view, is_covered_by, is_filled_by, uncovered_side }
-import ./written { is_way_in, written_of }
-
-// A box around the anchor, and the letter by which the writer went further in.
-pub data Level { place: Place, text_size: Size, message_size: Size, opening: Opening, letter: Int }
-  where 0 <= letter < opening.shares.count()
-
-// The edge of this box that its letter's box shares, if any.
-fn Level.side(self) -> Side? {
-  if @letter == 0 { :top } else if @letter == @opening.shares.count() - 1 { :bottom } else { none }
-}
 
 pub type Trail {
   pub readonly letters: List<Letter>,

@@ -1,8 +1,9 @@
-// Why what's left of a path is a path too, once an ending's box on it has become the root.
-import ./letter { Letter }
-import ./messages { has_no_ending }
+// Why what's left of a path is a path too, once an ending's box on it has become the root. The
+// code that makes it so is `Trail.finish`.
+import ../letter { Letter }
+import ../level { Level }
+import ../messages { has_no_ending }
 import ./path { is_ending, is_linked, last_message, spelled }
-import ./trail { Level }
 
 // These levels as they are once the first is the root, and the text before it is gone.
 pub spec fn from_new_root(levels: [Level], finished_size: Int) -> [Level] {

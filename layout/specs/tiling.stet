@@ -1,7 +1,7 @@
 // What it means for a list of boxes to fill their parents, and why laying out keeps it so.
-import ./scene { Placed }
-import ./span { view_height }
-import ./viewport { fills_view, is_visible }
+import ../scene { Placed }
+import ../span { view_height }
+import ../viewport { fills_view, is_visible }
 
 // Boxes in drawing order fill their parents if a first child begins where its parent does, and each
 // box ends where the next one that's outside it begins. A last child and its parent have the same

@@ -1,11 +1,12 @@
-// Which of the written letters outlast a move, and where their boxes end up.
-import ./letter { Letter }
+// Which of the written letters outlast a move, and where their boxes end up. The code that
+// backs out is trail.stet's `back_out`.
+import ../letter { Letter }
+import ../level { Level }
+import ../scene { Opening, Openings, Place, Placed, Scene }
+import ../shares { Shares }
+import ../span { Extent, cuts_are_in_order }
+import ../viewport { is_under_crosshair }
 import ./path { are_kept_in, is_linked, is_on, levels_along, one_more_letter }
-import ./scene { Opening, Openings, Place, Placed, Scene }
-import ./shares { Shares }
-import ./span { Extent, cuts_are_in_order }
-import ./trail { Level }
-import ./viewport { is_under_crosshair }
 import ./written { is_chain, is_way_in, written_of }
 
 // The box that following `levels` inward from this one ends at.

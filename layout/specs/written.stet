@@ -1,11 +1,11 @@
 // What it means for a scene's written boxes to be the way in to the crosshair, and why laying out
 // keeps it so.
-import ./letter { Letter }
-import ./scene { Opening, Place, Placed, is_child_by }
-import ./shares { Shares }
-import ./span { Extent }
+import ../letter { Letter }
+import ../scene { Opening, Place, Placed, is_child_by }
+import ../shares { Shares }
+import ../span { Extent }
+import ../viewport { is_under_crosshair }
 import ./tiling { fill, is_stack }
-import ./viewport { is_under_crosshair }
 
 pub spec fn written_of(boxes: [Placed]) -> [Placed] { boxes.filter(box => box.is_written()) }
 

@@ -1,9 +1,9 @@
 // The path from the root to the innermost written box, and the text that it spells.
-import ./letter { Letter }
-import ./scene { Opening, Openings, Place, Placed }
+import ../letter { Letter }
+import ../level { Level }
+import ../scene { Opening, Openings, Place, Placed }
+import ../viewport { fills_view }
 import ./tiling { are_filling_first }
-import ./trail { Level }
-import ./viewport { fills_view }
 import ./written { is_chain, written_of }
 
 pub spec fn spelled(path: [Level], letters: [Letter]) -> [u8] {
