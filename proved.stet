@@ -42,7 +42,15 @@ pub fn step_with_weights(
     succeeds
   }
 
-  writer.step(input, now, _ => weights)
+  // The step has its own test of the input, which this one implies.
+  prove if has_finite_position(input) { input.is_finite() }
+  writer.step(input, now, _ => {
+    answer: List<F64> = weights
+
+    // The step checks this copy, and the claim is about the original.
+    prove identical(answer[..], weights)
+    answer
+  })
 }
 
 // This isn't the step's own test of its input, so that a slip there can't excuse a refusal.

@@ -368,7 +368,7 @@ fn checked_shares(weights: [F64], letter_count: Int, even_share: Billionths) -> 
 fn describe(box: Placed, letters: [Letter]) -> LetterBox {
   claim describes(result, box, letters)
 
-  letter_index: Int? = if box.place is :inside(_, letter) { letter } else { none }
+  letter_index: Int? = if box.node.place is :inside(_, letter) { letter } else { none }
   outline = viewport.outline(box.span)
 
   LetterBox {

@@ -1,5 +1,6 @@
 // Lays out the boxes that are in view, and opens those that have grown large enough.
 import ./letter { Letter }
+import ./node { Node, Place }
 import ./shares { Shares }
 import ./span { Span, cuts_are_in_order, view_height }
 import ./specs/tiling {
@@ -9,20 +10,15 @@ import ./specs/tiling {
 import ./specs/written { are_opened_by, is_partway_in, is_way_in, way_goes_on, written_of }
 import ./viewport { is_covered_by, is_under_crosshair, is_visible }
 
-// Names a box by its parent's id and its own letter, which is cheaper than naming it by its text.
-pub type Place = root | inside(parent_id: Int, letter: Int)
-
 // What's kept of an open box, so that its children stay put even if the caller's weights change.
 pub data Opening { id: Int, shares: Frozen<Shares> }
 
 pub data Openings { by_place: Map<Place, Opening> = Map(), next_id: Int = 0 }
 
 pub data Placed {
-  place: Place,
+  node: Node,
   span: Span,
-  depth: Size,         // The number of letters in the box's text.
-  text_size: Size,     // The number of bytes in it.
-  message_size: Size,  // How many of those come after its last ending.
+  depth: Size,  // The number of letters in the box's text.
 }
 
 pub spec fn Placed.top(self) -> Int { @span.top.value() }
@@ -32,11 +28,7 @@ pub spec fn Placed.is_written(self) -> Bool { is_under_crosshair(@span.extent())
 
 // The root has no letter, and counts as -1.
 pub spec fn Placed.letter(self) -> Int {
-  if @place is :inside(_, letter) { letter } else { -1 }
-}
-
-pub spec fn Place.parent_id(self) -> Int {
-  if self is :inside(id, _) { id } else { -1 }
+  if @node.place is :inside(_, letter) { letter } else { -1 }
 }
 
 // An opening has a share for each letter, and was made after its parent's.
@@ -70,7 +62,7 @@ pub fn lay_out<E>(
   shares_after: fn(Str) -> Shares fails E,
 ) -> Scene fails E {
   proved require is_covered_by(outermost.span), known.is_sound(letters.size)
-  proved require open_height <= view_height, outermost.place.parent_id() < known.next_id
+  proved require open_height <= view_height, outermost.node.place.parent_id() < known.next_id
   claim if succeeds { is_tiled(result.boxes, letters.size) }
   claim if succeeds {
     result.boxes.first() == old outermost and are_filling_first(result.boxes, [])
@@ -115,7 +107,7 @@ pub fn lay_out<E>(
     }
 
     invariant every each in pending {
-      is_visible(each.span.extent()) and each.place.parent_id() < openings.next_id
+      is_visible(each.span.extent()) and each.node.place.parent_id() < openings.next_id
     }
 
     invariant openings.next_id >= known.next_id
@@ -123,9 +115,14 @@ pub fn lay_out<E>(
     spec (rest, was_open) = (pending, openings.by_place)
     if viewport.is_as_tall_as(box.span, open_height) {
       spell(edit text, box, letters)
-      opening = known.by_place.get(box.place)
-        else openings.make(shares_after(text[text.size - box.message_size..]), letters.size)
-      add_children(edit pending, box, openings.by_place.get_or_insert(box.place, opening), letters)
+      opening = known.by_place.get(box.node.place)
+        else openings.make(shares_after(text[text.size - box.node.message_size..]), letters.size)
+      add_children(
+        edit pending,
+        box,
+        openings.by_place.get_or_insert(box.node.place, opening),
+        letters,
+      )
     }
 
     spec children = pending[rest.size..]
@@ -142,8 +139,8 @@ pub fn lay_out<E>(
 
 // Turns `text`, which has to begin with the text of the box's parent, into the box's own.
 pub fn spell(edit text: Text, box: Placed, letters: [Letter]) {
-  :inside(_, letter) = box.place else return text.clear()
-  text.truncate(box.text_size - letters[letter].text.size)
+  :inside(_, letter) = box.node.place else return text.clear()
+  text.truncate(box.node.text_size - letters[letter].text.size)
   text.add(letters[letter].text)
 }
 
@@ -171,16 +168,15 @@ fn add_children(edit pending: List<Placed>, parent: Placed, opening: Opening, le
         and is_child_by(parent, opening, pending[i], letters)
     }
 
+    size = letters[letter].text.size
     pending.push(Placed {
-      place: :inside(opening.id, letter),
+      node: Node {
+        place: :inside(opening.id, letter),
+        text_size: parent.node.text_size + size,
+        message_size: if letters[letter].is_ending { 0 } else { parent.node.message_size + size },
+      },
       span: parent.span.child(opening.shares.value, letter),
       depth: parent.depth + 1,
-      text_size: parent.text_size + letters[letter].text.size,
-      message_size: if letters[letter].is_ending {
-        0
-      } else {
-        parent.message_size + letters[letter].text.size
-      },
     })
   }
 
@@ -198,13 +194,17 @@ pub spec fn is_child_by(
   child: Placed,
   letters: [Letter],
 ) -> Bool {
-  :inside(parent_id, letter) = child.place else return false
+  :inside(parent_id, letter) = child.node.place else return false
   parent_id == opening.id
     and 0 <= letter < letters.size
     and opening.shares.count() == letters.size
     and child.span.extent() == parent.span.extent().child(opening.shares.value, letter)
     and child.depth == parent.depth + 1
-    and child.text_size == parent.text_size + letters[letter].text.size
-    and child.message_size
-      == if letters[letter].is_ending { 0 } else { parent.message_size + letters[letter].text.size }
+    and child.node.text_size == parent.node.text_size + letters[letter].text.size
+    and child.node.message_size
+      == if letters[letter].is_ending {
+        0
+      } else {
+        parent.node.message_size + letters[letter].text.size
+      }
 }

@@ -1,11 +1,12 @@
 import ./helpers { span_at, usual_share }
+import ./node { root_node }
 import ./span { view_height }
 
 const letters = ["a", "é"].map(text => Letter { text })
 
 // Lays out a root in which boxes open at 0.4 of the view, and lists the texts that it asks about.
 fn scene_of(span: Span, known: Openings, weights: [F64], edit asked: List<Text>) -> Scene {
-  root = Placed { place: :root, span, depth: 0, text_size: 0, message_size: 0 }
+  root = Placed { node: root_node, span, depth: 0 }
   lay_out(root, "", known, letters, view_height * 2 / 5, text => {
     asked.push(text)
     Shares(weights, usual_share)

@@ -6,7 +6,8 @@
 import ./letter { Letter }
 import ./level { Level }
 import ./messages { Message, has_no_ending, is_split_into, messages_along }
-import ./scene { Opening, Openings, Place, Placed, Scene, spell }
+import ./node { root_node }
+import ./scene { Openings, Placed, Scene, spell }
 import ./span { Span, view_height }
 import ./specs/backing_out { follow, is_reached, way_is_followed }
 import ./specs/new_root {
@@ -47,7 +48,7 @@ pub data Start { outermost: Placed, text: Text, known: Openings }
 pub fn Trail.new(letters: [Letter]) -> Trail {
   claim result.letters == letters and result.path.is_empty()
 
-  root = Placed { place: :root, span: Span.of_view(), depth: 0, text_size: 0, message_size: 0 }
+  root = Placed { node: root_node, span: Span.of_view(), depth: 0 }
   Trail {
     letters,
     levels: [],
@@ -69,29 +70,29 @@ pub fn Trail.start_at(self, take span: Span) -> Start {
   claim result.outermost.depth == moved.0 and result.outermost.span == held_in_view(moved.1)
 
   (depth, outer) = back_out(@levels, @leading_run, span)
-  var outermost = Placed { ..@anchor, span: held_in_view(outer), depth }
-  if @levels.get(depth) is some(level) {
-    outermost.place = level.place
-    outermost.text_size = level.text_size
-    outermost.message_size = level.message_size
-  }
+  node = if @levels.get(depth) is some(level) { level.node } else { @anchor.node }
+  outermost = Placed { node, span: held_in_view(outer), depth }
 
   var known = @openings
   for index in depth..@levels.size {
     invariant every i in depth..@path.size {
-      if i < index or i >= @levels.size { known.by_place.get(@path[i].place) == @path[i].opening }
+      if i < index or i >= @levels.size {
+        known.by_place.get(@path[i].node.place) == @path[i].opening
+      }
     }
 
-    prove every i in 0..@path.size { i == index or @path[i].place != @path[index].place } by {
+    prove every i in 0..@path.size {
+      i == index or @path[i].node.place != @path[index].node.place
+    } by {
       if i != index {
         places_differ(@path, @letters, @openings.next_id, min(i, index), max(i, index))
       }
     }
 
-    known.by_place[@levels[index].place] = @levels[index].opening
+    known.by_place[@levels[index].node.place] = @levels[index].opening
   }
 
-  text: Text = @text[..outermost.text_size]
+  text: Text = @text[..outermost.node.text_size]
   Start { outermost, text, known }
 }
 
@@ -137,21 +138,15 @@ pub fn Trail.settle(edit self, take laid_out: Scene) {
   prove @levels[..depth] == path[..depth] and @path[..depth] == path[..depth]
 
   @levels.truncate(boxes[0].depth)
-  @text.truncate(boxes[0].text_size)
+  @text.truncate(boxes[0].node.text_size)
   for index in 0..anchor {
     invariant @levels == path[..depth + index] and @text == spelled(path[..depth + index], @letters)
 
     (parent, child) = (boxes[index], boxes[index + 1])
     prove parent == way[index] and child == way[index + 1]
-    opening = openings.by_place.get(parent.place) else panic("a box that has a child is open")
-    :inside(_, letter) = child.place else panic("only the first box can be the root")
-    @levels.push(Level {
-      place: parent.place,
-      text_size: parent.text_size,
-      message_size: parent.message_size,
-      opening,
-      letter,
-    })
+    opening = openings.by_place.get(parent.node.place) else panic("a box that has a child is open")
+    :inside(_, letter) = child.node.place else panic("only the first box can be the root")
+    @levels.push(Level { node: parent.node, opening, letter })
 
     prove @levels[depth + index] == path[depth + index]
     proof one_more_letter(path, depth + index, @letters)
@@ -170,7 +165,7 @@ pub fn Trail.is_in_an_ending(self) -> Bool {
   claim result == not has_no_ending(@path[..@anchor.depth], @letters)
 
   proof message_is_shorter_after_an_ending(@levels, @letters)
-  @anchor.message_size < @anchor.text_size
+  @anchor.node.is_in_an_ending()
 }
 
 // Makes the innermost such box the root, and forgets all that's outside it. Returns the messages
@@ -185,7 +180,7 @@ pub fn Trail.finish(edit self) -> List<Message> {
   claim @path.size - @anchor.depth == old @path.size - old @anchor.depth
 
   (messages, root_depth) = messages_along(@levels, @letters)
-  finished_size = @anchor.text_size - @anchor.message_size
+  finished_size = @anchor.node.text_size - @anchor.node.message_size
 
   spec (whole, kept) = (@path, @anchor.depth - root_depth)
   prove root_depth > 0 and @levels[..root_depth] == whole[..root_depth]
@@ -203,18 +198,18 @@ pub fn Trail.finish(edit self) -> List<Message> {
 
   @text = copy @text[finished_size..]
   @levels.remove_range(0, root_depth)
-  for edit level in @levels { level.text_size -= finished_size }
-  @anchor.text_size -= finished_size
+  for edit level in @levels { level.node.text_size -= finished_size }
+  @anchor.node.text_size -= finished_size
   @anchor.depth -= root_depth
 
   // The box keeps its opening under its new name, so its children stay as they are.
   if @levels.is_empty() {
     @openings.by_place[:root] =
-      @openings.by_place.get(@anchor.place) else panic("the anchor is open")
-    @anchor.place = :root
+      @openings.by_place.get(@anchor.node.place) else panic("the anchor is open")
+    @anchor.node.place = :root
   } else {
     @openings.by_place[:root] = @levels[0].opening
-    @levels[0].place = :root
+    @levels[0].node.place = :root
   }
 
   prove @levels == rest[..kept]

@@ -2,7 +2,8 @@
 // backs out is trail.stet's `back_out`.
 import ../letter { Letter }
 import ../level { Level }
-import ../scene { Opening, Openings, Place, Placed, Scene }
+import ../node { Place }
+import ../scene { Opening, Openings, Placed, Scene }
 import ../shares { Shares }
 import ../span { Extent, cuts_are_in_order }
 import ../viewport { is_under_crosshair }
@@ -83,8 +84,9 @@ proof fn paths_part(
 
   level = before.first() else return
   spec shares = level.opening.shares.value
-  prove level.place == way[at].place and known.by_place.get(level.place) == level.opening
-  prove openings.by_place.get(level.place) == level.opening
+  prove level.node.place == way[at].node.place
+    and known.by_place.get(level.node.place) == level.opening
+  prove openings.by_place.get(level.node.place) == level.opening
   if is_under_crosshair(box.child(shares, level.letter)) {
     only_one_child_is_written(box, shares, level.letter, way[at + 1].letter())
     prove after[0] == level

@@ -3,30 +3,31 @@
 import ../letter { Letter }
 import ../level { Level }
 import ../messages { has_no_ending }
+import ../node { Node }
 import ./path { is_ending, is_linked, last_message, spelled }
 
 // These levels as they are once the first is the root, and the text before it is gone.
 pub spec fn from_new_root(levels: [Level], finished_size: Int) -> [Level] {
   opaque
 
-  require finished_size >= 0, every level in levels { level.text_size >= finished_size }
+  require finished_size >= 0, every level in levels { level.node.text_size >= finished_size }
   claim result.size == levels.size
   claim every i, level in result {
-    level.place == (if i == 0 { :root } else { levels[i].place })
-      and level.text_size == levels[i].text_size - finished_size
-      and level.message_size == levels[i].message_size
+    level.node.place == (if i == 0 { :root } else { levels[i].node.place })
+      and level.node.text_size == levels[i].node.text_size - finished_size
+      and level.node.message_size == levels[i].node.message_size
       and level.opening == levels[i].opening
       and level.letter == levels[i].letter
   }
 
   last = levels.last() else return []
-  from_new_root(levels[..levels.size - 1], finished_size) + [
-    Level {
-      ..last,
-      place: if levels.size == 1 { :root } else { last.place },
-      text_size: last.text_size - finished_size,
-    },
-  ]
+  node = Node {
+    ..last.node,
+    place: if levels.size == 1 { :root } else { last.node.place },
+    text_size: last.node.text_size - finished_size,
+  }
+
+  from_new_root(levels[..levels.size - 1], finished_size) + [Level { ..last, node }]
 }
 
 // Whether `rest` has the letters that the path has after this depth.
@@ -70,7 +71,9 @@ pub proof fn message_is_shorter_after_an_ending(path: [Level], letters: [Letter]
 
 pub proof fn inner_texts_are_longer(path: [Level], depth: Int, letters: [Letter], next_id: Int) {
   require is_linked(path, letters, next_id), 0 <= depth <= path.size
-  claim every level in path[depth..] { level.text_size >= spelled(path[..depth], letters).size }
+  claim every level in path[depth..] {
+    level.node.text_size >= spelled(path[..depth], letters).size
+  }
 }
 
 pub proof fn ids_are_not_negative(path: [Level], letters: [Letter], next_id: Int) {
@@ -89,14 +92,14 @@ pub proof fn rest_is_linked(
     0 < depth <= path.size,
     is_ending(path[depth - 1], letters)
   require finished_size == spelled(path[..depth], letters).size
-  require every level in path[depth..] { level.text_size >= finished_size }
+  require every level in path[depth..] { level.node.text_size >= finished_size }
   claim is_linked(from_new_root(path[depth..], finished_size), letters, next_id)
 
   spec rest = from_new_root(path[depth..], finished_size)
   ids_are_not_negative(path, letters, next_id)
   prove every i in 0..rest.size {
-    rest[i].text_size == spelled(rest[..i], letters).size
-      and rest[i].message_size == last_message(rest[..i], letters).size
+    rest[i].node.text_size == spelled(rest[..i], letters).size
+      and rest[i].node.message_size == last_message(rest[..i], letters).size
   } by {
     text_starts_afresh(path, depth, rest, i, letters)
   }

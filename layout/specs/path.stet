@@ -1,7 +1,8 @@
 // The path from the root to the innermost written box, and the text that it spells.
 import ../letter { Letter }
 import ../level { Level }
-import ../scene { Opening, Openings, Place, Placed }
+import ../node { Node, Place }
+import ../scene { Opening, Openings, Placed }
 import ../viewport { fills_view }
 import ./tiling { are_filling_first }
 import ./written { is_chain, written_of }
@@ -31,22 +32,25 @@ pub spec fn place_at(path: [Level], depth: Int) -> Place {
   if depth == 0 { :root } else { :inside(path[depth - 1].opening.id, path[depth - 1].letter) }
 }
 
+// Whether this is the box that the first `depth` levels lead to.
+pub spec fn is_node_at(node: Node, path: [Level], depth: Int, letters: [Letter]) -> Bool {
+  0 <= depth <= path.size
+    and node.place == place_at(path, depth)
+    and node.text_size == spelled(path[..depth], letters).size
+    and node.message_size == last_message(path[..depth], letters).size
+}
+
 // Whether each level is in the box that those before it lead to.
 pub spec fn is_linked(path: [Level], letters: [Letter], next_id: Int) -> Bool {
   every depth, level in path {
-    level.place == place_at(path, depth)
-      and level.text_size == spelled(path[..depth], letters).size
-      and level.message_size == last_message(path[..depth], letters).size
-      and level.opening.suits(level.place, letters.size, next_id)
+    is_node_at(level.node, path, depth, letters)
+      and level.opening.suits(level.node.place, letters.size, next_id)
   }
 }
 
 // Whether this is the box that the path leads to at its depth.
 pub spec fn is_on(box: Placed, path: [Level], letters: [Letter]) -> Bool {
-  box.depth <= path.size
-    and box.place == place_at(path, box.depth)
-    and box.text_size == spelled(path[..box.depth], letters).size
-    and box.message_size == last_message(path[..box.depth], letters).size
+  is_node_at(box.node, path, box.depth, letters)
 }
 
 // Whether these are the boxes at the path's last few depths.
@@ -57,7 +61,7 @@ pub spec fn ends_path(way: [Placed], path: [Level], letters: [Letter]) -> Bool {
 }
 
 pub spec fn are_kept_in(levels: [Level], open: Map<Place, Opening>) -> Bool {
-  every level in levels { open.get(level.place) == level.opening }
+  every level in levels { open.get(level.node.place) == level.opening }
 }
 
 // The levels that lead from the first of these boxes to the last.
@@ -67,24 +71,15 @@ pub spec fn levels_along(way: [Placed], open: Map<Place, Opening>, letters: [Let
   require way.size > 0, is_chain(way, open, letters)
   claim result.size == way.size - 1
   claim every i, level in result {
-    level.place == way[i].place
-      and level.text_size == way[i].text_size
-      and level.message_size == way[i].message_size
-      and open.get(level.place) == level.opening
+    level.node == way[i].node
+      and open.get(level.node.place) == level.opening
       and level.letter == way[i + 1].letter()
   }
 
   if way.size == 1 { return [] }
   (parent, child) = (way[way.size - 2], way[way.size - 1])
-  levels_along(way[..way.size - 1], open, letters) + [
-    Level {
-      place: parent.place,
-      text_size: parent.text_size,
-      message_size: parent.message_size,
-      opening: open[parent.place],
-      letter: child.letter(),
-    },
-  ]
+  levels_along(way[..way.size - 1], open, letters)
+    + [Level { node: parent.node, opening: open[parent.node.place], letter: child.letter() }]
 }
 
 // The boxes up to the anchor are the first that are written.
@@ -117,7 +112,7 @@ pub proof fn path_goes_on(
   prove every i in 0..way.size { way[i].depth == depth + i and is_on(way[i], path, letters) }
 
   prove every i in depth..path.size {
-    is_on(way[i - depth], path, letters) and path[i].place == way[i - depth].place
+    is_on(way[i - depth], path, letters) and path[i].node.place == way[i - depth].node.place
   }
 }
 
@@ -140,7 +135,7 @@ pub proof fn text_begins_with_its_start(path: [Level], depth: Int, letters: [Let
 // A box is opened after its parent, so ids grow along a path, and no two levels share a place.
 pub proof fn places_differ(path: [Level], letters: [Letter], next_id: Int, outer: Int, inner: Int) {
   require is_linked(path, letters, next_id), 0 <= outer < inner < path.size
-  claim path[outer].place.parent_id() < path[inner].place.parent_id()
+  claim path[outer].node.place.parent_id() < path[inner].node.place.parent_id()
   decreases inner
 
   if inner > outer + 1 { places_differ(path, letters, next_id, outer, inner - 1) }

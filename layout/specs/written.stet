@@ -1,7 +1,8 @@
 // What it means for a scene's written boxes to be the way in to the crosshair, and why laying out
 // keeps it so.
 import ../letter { Letter }
-import ../scene { Opening, Place, Placed, is_child_by }
+import ../node { Place }
+import ../scene { Opening, Placed, is_child_by }
 import ../shares { Shares }
 import ../span { Extent }
 import ../viewport { is_under_crosshair }
@@ -15,7 +16,7 @@ pub spec fn is_way_in(way: [Placed], open: Map<Place, Opening>, letters: [Letter
 }
 
 pub spec fn is_chain(way: [Placed], open: Map<Place, Opening>, letters: [Letter]) -> Bool {
-  (every box in way { open.has(box.place) and box.is_written() })
+  (every box in way { open.has(box.node.place) and box.is_written() })
     and every i in 1..way.size { is_child(way[i - 1], way[i], open, letters) }
 }
 
@@ -25,11 +26,11 @@ pub spec fn is_child(
   open: Map<Place, Opening>,
   letters: [Letter],
 ) -> Bool {
-  open.get(parent.place) is some(opening) and is_child_by(parent, opening, child, letters)
+  open.get(parent.node.place) is some(opening) and is_child_by(parent, opening, child, letters)
 }
 
 pub spec fn is_innermost(box: Placed, open: Map<Place, Opening>) -> Bool {
-  open.get(box.place) is some(opening)
+  open.get(box.node.place) is some(opening)
     and has_no_written_child(box.span.extent(), opening.shares.value)
 }
 
@@ -91,7 +92,7 @@ pub proof fn way_goes_on(
   require is_partway_in(written_of(done), rest + [box], was_open, letters),
     keeps_all(open, was_open)
   require children.is_empty() and not box.is_written()
-    or open.get(box.place) is some(opening) and are_opened_by(box, opening, children, letters)
+    or open.get(box.node.place) is some(opening) and are_opened_by(box, opening, children, letters)
   claim is_partway_in(written_of(done + [box]), rest + children, open, letters)
 
   spec way = written_of(done)
