@@ -342,6 +342,9 @@ fn in_units(height: OpenHeight) -> Int {
 
 fn in_billionths(share: EvenShare) -> Billionths {
   claim (F64(result) - share * 1e9).abs() < 0.51
+
+  // No float is exactly 0.05, but the default still shares exactly a twentieth. A billionth more or
+  // less would shift the edges in the frames of every caller who leaves it alone.
   claim if share == 0.05 { result * 20 == whole_box }
 
   (share * F64(whole_box)).round().to_int(0, whole_box) else panic("it's at most 1")

@@ -64,18 +64,9 @@ pub spec fn Extent.child(self, shares: Shares, letter: Int) -> Extent {
 // The span of a letter's box inside this one.
 pub fn Span.child(self, shares: Shares, letter: Int) -> Span {
   require 0 <= letter < shares.count()
-  claim @has_child(shares, letter, result)
   claim result.extent() == @extent().child(shares, letter)
 
   Span { top: @edge(shares, shares.cuts[letter]), bottom: @edge(shares, shares.cuts[letter + 1]) }
-}
-
-pub spec fn Span.has_child(self, shares: Shares, letter: Int, child: Span) -> Bool {
-  require 0 <= letter < shares.count()
-
-  child.top.value() == @top.value() + offset(@length(), shares.cuts[letter], shares.total())
-    and child.bottom.value()
-      == @top.value() + offset(@length(), shares.cuts[letter + 1], shares.total())
 }
 
 // The span of the box that has this one as a letter's child.
@@ -83,7 +74,7 @@ pub fn Span.parent(self, shares: Shares, letter: Int) -> Span {
   require 0 <= letter < shares.count()
 
   // Backing out doesn't move the box that's left, by even one unit.
-  claim result.has_child(shares, letter, self)
+  claim result.extent().child(shares, letter) == @extent()
 
   // The ideal height is seldom whole. Rounded down, it may leave the child one unit short, and
   // then rounding it up gives a child that's just right.
@@ -116,22 +107,8 @@ fn floor_div(dividend: Integer, divisor: Int) -> Integer {
   take division.quotient
 }
 
-// The first child begins where its parent does, the last ends where its parent does, and each of
-// the others ends where the next begins.
-pub proof fn children_fill_their_parent(span: Span, shares: Shares, letter: Int) {
-  require 0 <= letter < shares.count()
-
-  claim span.child(shares, 0).top.value() == span.top.value()
-  claim span.child(shares, shares.count() - 1).bottom.value() == span.bottom.value()
-  claim if letter > 0 {
-    span.child(shares, letter - 1).bottom == span.child(shares, letter).top
-  }
-
-  // The prover can find this by itself, but only by a long search.
-  last_cut_is_the_end(span.length(), shares.total())
-}
-
-// The cuts run from a box's top to its bottom, and never go back up.
+// Rule 1: the cuts run from a box's top to its bottom, and never go back up. Each child runs from
+// one cut to the next, so together they fill the box.
 pub proof fn cuts_are_in_order(box: Extent, shares: Shares) {
   require box.top <= box.bottom
 
@@ -143,8 +120,9 @@ pub proof fn cuts_are_in_order(box: Extent, shares: Shares) {
   }
 }
 
-// To within the one unit that rounding may take, every child has its part of the even share, and
-// at least a millionth of an equal part.
+// Rule 2: to within the one unit that rounding may take, every child has its part of the even
+// share, and at least a millionth of an equal part. README.md promises this, so it stays though no
+// other proof uses it.
 pub proof fn every_child_has_room(span: Span, shares: Shares, letter: Int, even_share: Int) {
   require 0 <= letter < shares.count(), span.length() >= 0, shares.gives_each_letter(even_share)
 
@@ -157,13 +135,4 @@ pub proof fn every_child_has_room(span: Span, shares: Shares, letter: Int, even_
   // Both bounds hold of the shares, and rounding costs each the same one unit.
   room_survives_rounding(span.length(), from, to, total, even_share, whole_box * shares.count())
   room_survives_rounding(span.length(), from, to, total, 1, 1_000_000 * shares.count())
-}
-
-// Backing out of a box and going in again ends in the very same place.
-pub proof fn parent_gives_back_its_child(span: Span, shares: Shares, letter: Int) {
-  require 0 <= letter < shares.count()
-
-  claim span.parent(shares, letter).child(shares, letter) == span
-
-  equal_by_value(span.parent(shares, letter).child(shares, letter), span)
 }

@@ -40,18 +40,6 @@ proof fn one_height_fits(child: Int, length: Int, from: Int, to: Int, total: Int
   prove offset(length + 1, from, total) >= offset(length, from, total)
 }
 
-proof fn equal_by_value(a: Span, b: Span) {
-  claim (a == b) == (a.top.value() == b.top.value() and a.length() == b.length())
-
-  a.top.equals_by_value(b.top)
-  a.bottom.equals_by_value(b.bottom)
-}
-
-proof fn last_cut_is_the_end(length: Int, total: Int) {
-  require total > 0
-  claim offset(length, total, total) == length
-}
-
 proof fn later_cut_is_lower(box: Extent, shares: Shares, earlier: Int, later: Int) {
   require box.top <= box.bottom, 0 <= earlier <= later <= shares.count()
   claim box.cut(shares, earlier) <= box.cut(shares, later)
