@@ -26,28 +26,17 @@ None.
 
 ## Other rules
 - Writing starts with no text, and with the root box just as tall as the view.
-- A letter is written while its box is under the crosshair in the middle of the view, and is at
-  least as tall as the view.
 - Each step goes by the `turn_wait` that's set at that step, measured from the start of the stay. So
   a longer one can hold an axis that was already steering.
 - An absence's length is just the difference between two of the caller's times, so a clock that's
   set back during it makes it shorter. The step that comes back adds its time to the new stay, as
   one that comes from a stop does.
-- Weights are asked for during a step, and can't arrive later.
-- An alphabet has at least two letters, none empty and no two the same. A letter can be any text,
-  and is written and removed whole.
-- If all the weights are zero, the letters share equally. A step fails if a weight is negative or
-  isn't finite, or if there isn't one for each letter.
-- A position outside the view or the axis counts as its nearest edge, and one that isn't finite
-  fails the step.
-- The first step moves nothing. Nor does one whose time is earlier than the last, and later steps
-  count from that earlier time.
 - Time in which nothing moved, as while the input is `:absent`, isn't made up for afterward.
 - When two boxes meet exactly on the crosshair, the lower one is written.
-- A frame has every box in view, however thin or deeply nested, with no limit on their number. It
-  leaves out the boxes around one that fills the whole view, since that one hides them.
+- A frame has every box in view, however thin. It leaves out the boxes around one that fills the
+  whole view, since that one hides them.
 - Naming an ending twice is the same as once. Its characters inside another letter end nothing.
-- Any growth of the boxes, however little, is enough to finish a message. Until it's finished, an
-  ending is a letter of the text like any other, however many letters or endings follow it.
+- Until it's finished, an ending is a letter of the text like any other, however many letters or
+  endings follow it.
 - A finished ending's box has no letter once it's the root, and so doesn't say that it's an ending.
   The view is held at its edges from the next step on.
