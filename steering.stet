@@ -202,7 +202,9 @@ pub fn Writer.step<E>(
   claim identical(@options, old @options) and @trail.letters == old @trail.letters
 
   // Timing, whose rules are the claims of `Timing.after`.
-  claim if succeeds { @timing == (old self).timing_after(input, now) }
+  claim if succeeds {
+    @timing == (old @timing).after(input, now, @options.longest_step, @options.turn_wait)
+  }
 
   // The frame.
   claim if succeeds { shows_the_path(result.boxes, @trail.path, @trail.letters) }
@@ -223,7 +225,7 @@ pub fn Writer.step<E>(
   }
 
   if not input.is_finite() { fail StepError.input_not_finite }
-  timing = @timing_after(input, now)
+  timing = @timing.after(input, now, @options.longest_step, @options.turn_wait)
   movement = @movement(input, timing)
   start = @start_after(movement)
   spec moved = start.outermost
@@ -314,10 +316,6 @@ fn LetterBox.with_root_at(self, root_depth: Int) -> LetterBox {
 }
 
 internal spec fn Writer.letter_count(self) -> Int { @trail.letters.size }
-
-fn Writer.timing_after(self, input: Input, now: Duration) -> Timing {
-  @timing.after(input, now, @options.longest_step, @options.turn_wait)
-}
 
 // How a step with this input and timing moves the boxes.
 fn Writer.movement(self, input: Input, timing: Timing) -> Motion {
