@@ -90,16 +90,8 @@ proof fn paths_part(
   if is_under_crosshair(box.child(shares, level.letter)) {
     only_one_child_is_written(box, shares, level.letter, way[at + 1].letter())
     prove after[0] == level
-    one_more_letter(path, depth, letters)
     paths_part(path, way, known, openings, letters, at + 1)
-    same_first_level(still_written(way[at + 1].span.extent(), before[1..]), before, after)
   }
-}
-
-proof fn same_first_level(count: Int, before: [Level], after: [Level]) {
-  require before.size > 0, after.size > 0, before[0] == after[0]
-  require part_after(count, before[1..], after[1..])
-  claim part_after(count + 1, before, after)
 }
 
 proof fn only_one_child_is_written(box: Extent, shares: Shares, letter: Int, other: Int) {

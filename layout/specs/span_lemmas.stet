@@ -25,8 +25,6 @@ proof fn one_height_fits(child: Int, length: Int, from: Int, to: Int, total: Int
   require 0 <= from < to <= total, length == (child * total).floor_div(to - from)
   claim between(length, from, to, total) == child or between(length + 1, from, to, total) == child
 
-  prove length * (to - from) <= child * total < (length + 1) * (to - from)
-
   // The shorter parent's child isn't too tall.
   prove between(length, from, to, total) <= child
 
