@@ -117,6 +117,13 @@ pub fn lay_out<E>(
       spell(edit text, box, letters)
       opening = known.by_place.get(box.node.place)
         else openings.make(shares_after(text[text.size - box.node.message_size..]), letters.size)
+
+      // Whichever opening the box ends up with has a share for each letter.
+      prove opening.shares.count() == letters.size
+      prove if openings.by_place.get(box.node.place) is some(kept) {
+        kept.shares.count() == letters.size
+      }
+
       add_children(
         edit pending,
         box,
